@@ -1,0 +1,25 @@
+// The admin sets up classes.
+import json { Json }
+import sql { Row }
+import server/db { Tx }
+import server/http { Created, Staff }
+import server/row
+import server/row_ids { Id }
+import server/verbs { Verbs }
+import ./access { Classes }
+import ./names { Name }
+
+pub fn add_routes(edit router: http.Router<Text>) { router.change("POST /classes", add_class) }
+
+data NewClass is Json { name: Name }
+data Class is Json, Row { id: Id<Classes>, name: Text }
+
+fn add_class(admin: Staff<Text>, edit tx: Tx, new: NewClass) -> Created<Class> {
+  Created(
+    row.required(
+      tx.execute_one<Class>(
+        "insert into {access.all_classes(admin)} (name) values ({new.name}) returning id, name"
+      )
+    )
+  )
+}

@@ -1,0 +1,11 @@
+// The names that people type, for a class, a person, a species or a life stage.
+import unicode
+
+pub type Name = Text where is_name(it), "must be one line of 1 to 60 characters, and not blank"
+
+fn is_name(text: Str) -> Bool {
+  text.char_count() <= 60 and not unicode.trim(text).is_empty() and not text.chars.any(c => c < ' ')
+}
+
+expect is_name("Great pond snail") and is_name("é".repeat(60))
+expect not is_name(each("", " \u{a0}", "two\nlines", "a".repeat(61)))
