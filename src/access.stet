@@ -1,25 +1,73 @@
 // Who is calling, and which rows they may reach. A statement takes each table from one of these
 // functions, and the library adds the class's condition, so a handler can't forget it.
 
+import error
+import json { Json }
 import keys
-import sql
+import sql { Row }
 import server/auth
-import server/http { Staff }
+import server/db { Tx }
+import server/http { SignedIn, Staff }
+import server/owned
 import server/row_ids
 import server/tables
+import server/verbs
 
 // ## Callers
 
 // The admin runs the service. They set up classes, and belong to none.
 pub const admin_rank = 1
 
-// The admin's token is a setting.
+data TokenOwner is Row { id: Int }
+
+// The admin's token is a setting. Every other is stored, as its hash.
 pub fn sign_in(request: http.SignInRequest, admin_token: keys.Key) -> auth.SignIn<Text> {
   proof = auth.verify_key("ADMIN_TOKEN", request.bearer(), admin_token) catch e {
     return auth.key_unavailable(e)
   }
 
-  auth.by_proof_lookup(proof, _ => :found("admin", admin_rank))
+  if proof is not none {
+    return auth.by_proof_lookup(proof, _ => :found("admin", admin_rank))
+  }
+
+  auth.by_hash(request.bearer(), hash => {
+    owner = People.whole().find_by_token<TokenOwner>("token_hash", hash) else return :unknown
+    :found("{owner.id}", 0)
+  })
+}
+
+pub type Role = teacher | pupil
+pub Role is Json
+pub Role is Row
+
+data Membership is Row { role: Role }
+
+// A teacher or a pupil. Each is in one class, so their token says which class a request is about.
+pub check Member { class: owned.TenantOf<ClassKind>, person: auth.Owner, role: Role }
+
+pub check Teacher { pub readonly member: Member }
+
+// In a change this locks the class, so what a handler reads stays true until it commits.
+fn admit_member(by: SignedIn<Text>, edit tx: Tx) -> Member {
+  if by.role == admin_rank { fail error.forbidden("the admin isn't in a class") }
+  own_class = error.found(People.tenant_of_row(edit tx, by.owner(), "true"))
+  (class, membership) = People.admit_in(edit tx, by.owner(), own_class.id)
+  Member { class, person: by.owner(), role: membership.role }
+}
+
+pub Member is verbs.Caller<Text> {
+  checks = ["member"]
+  fn admit(take by: SignedIn<Text>, _given: (), edit tx: Tx) -> Member { admit_member(by, edit tx) }
+}
+
+pub Teacher is verbs.Caller<Text> {
+  checks = ["member", "teacher"]
+
+  fn admit(take by: SignedIn<Text>, _given: (), edit tx: Tx) -> Teacher {
+    member = admit_member(by, edit tx)
+    if member.role is not :teacher { fail error.forbidden("only a teacher may do that") }
+    Teacher { member }
+  }
 }
 
 // ## Classes
@@ -42,4 +90,29 @@ pub Classes is row_ids.Table {
 
 pub fn all_classes(admin: Staff<Text>) -> sql.Writable<Classes, sql.Everyone> {
   Classes.whole().for_staff(admin)
+}
+
+// ## People
+
+pub type People {}
+
+People is tables.OfTenant {
+  Tenant = ClassKind
+  name = "person"
+  tenant_column = "class_id"
+}
+
+People is tables.Admits {
+  Row = Membership
+  member_column = "id"
+}
+
+pub fn people(member: Member) -> sql.Rows<People> { People.readable(member.class) }
+
+pub fn editable_pupils(teacher: Teacher) -> sql.Writable<People> {
+  People.writable(teacher.member.class).restrict_to("role = 'pupil'")
+}
+
+pub fn all_teachers(admin: Staff<Text>) -> sql.Writable<People, sql.Everyone> {
+  People.whole().for_staff(admin).restrict_to("role = 'teacher'")
 }

@@ -1,15 +1,19 @@
 // The admin sets up classes.
 import json { Json }
 import sql { Row }
-import server/db { Tx }
+import server/db { Page, Tx }
 import server/http { Created, Staff }
+import server/owned
 import server/row
 import server/row_ids { Id }
 import server/verbs { Verbs }
 import ./access { Classes }
 import ./names { Name }
 
-pub fn add_routes(edit router: http.Router<Text>) { router.change("POST /classes", add_class) }
+pub fn add_routes(edit router: http.Router<Text>) {
+  router.query("GET /classes", list_classes)
+  router.change("POST /classes", add_class)
+}
 
 data NewClass is Json { name: Name }
 data Class is Json, Row { id: Id<Classes>, name: Text }
@@ -22,4 +26,8 @@ fn add_class(admin: Staff<Text>, edit tx: Tx, new: NewClass) -> Created<Class> {
       )
     )
   )
+}
+
+fn list_classes(admin: Staff<Text>, edit tx: Tx, paging: owned.Wanted<100>) -> Page<Class> {
+  tx.page<Class>(access.all_classes(admin), "id", paging.page())
 }

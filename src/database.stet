@@ -11,5 +11,17 @@ pub Migrations is db.Schema {
     db.app_id("6de1d2c62e1a3f60"),
     idempotency_sql.create_table,
     db.step("create_class", "create table class (id bigserial primary key, name text not null)"),
+    db.step(
+      "create_person",
+      """
+        create table person (
+          id bigserial primary key,
+          class_id bigint not null references class,
+          name text not null,
+          role text not null check (role in ('teacher', 'pupil')),
+          token_hash bytea not null unique,
+          unique (class_id, id))
+        """,
+    ),
   ]
 }

@@ -33,3 +33,51 @@ test "only the admin adds a class" {
     expect with_token("guess", "not the token").post("/classes", named("Year 6")).status() == 401
   })
 }
+
+data Person { id: Int, client: TestClient }
+
+fn enrol(by: TestClient, path: Str, name: Str) -> Person {
+  added = by.post(path, named(name))
+  Person { id: added.int_at("id"), client: with_token(name, added.text_at("token")) }
+}
+
+data Class { id: Int, teacher: TestClient, ann: TestClient, bo: TestClient }
+
+fn add_class(name: Str = "Year 5") -> Class {
+  id = admin().post("/classes", named(name)).int_at("id")
+  teacher = enrol(admin(), "/classes/{id}/teachers", "{name} teacher").client
+  ann = enrol(teacher, "/pupils", "{name} Ann").client
+  bo = enrol(teacher, "/pupils", "{name} Bo").client
+  Class { id, teacher, ann, bo }
+}
+
+test "the admin adds teachers, and a teacher adds pupils" {
+  with_server(() => {
+    (class, _) = (add_class(), add_class("Year 6"))
+    people = class.ann.get("/people")
+    expect people.int_at("people.size") == 3
+    expect people.json_at("people.1") == `{"id":2,"name":"Year 5 Ann","role":"pupil"}`
+    expect admin().get("/classes").int_at("items.size") == 2
+    expect admin().get("/classes/{class.id}/teachers").int_at("people.size") == 1
+
+    expect class.ann.post("/pupils", named("Cy")).status() == 403
+    expect class.teacher.post("/classes/{class.id}/teachers", named("Cy")).status() == 403
+    expect admin().post("/classes/99/teachers", named("Cy")).status() == 404
+    expect admin().get("/people").status() == 403
+  })
+}
+
+test "a new token ends the last one" {
+  with_server(() => {
+    class = add_class()
+    token = class.teacher.post("/pupils/2/token", "").text_at("token")
+    expect class.ann.get("/people").status() == 401
+    expect with_token("ann", token).get("/people").status() == 200
+
+    // A teacher can't take over a colleague's place.
+    colleague = enrol(admin(), "/classes/{class.id}/teachers", "Mr Reed")
+    expect class.teacher.post("/pupils/{colleague.id}/token", "").status() == 404
+    expect admin().post("/teachers/{colleague.id}/token", "").status() == 201
+    expect colleague.client.get("/people").status() == 401
+  })
+}
