@@ -116,3 +116,52 @@ pub fn editable_pupils(teacher: Teacher) -> sql.Writable<People> {
 pub fn all_teachers(admin: Staff<Text>) -> sql.Writable<People, sql.Everyone> {
   People.whole().for_staff(admin).restrict_to("role = 'teacher'")
 }
+
+// ## Species and their life stages
+
+pub type SpeciesTable {}
+
+SpeciesTable is tables.OfTenant {
+  Tenant = ClassKind
+  name = "species"
+  tenant_column = "class_id"
+}
+
+pub SpeciesTable is row_ids.Table {
+  Key = Int
+  fn column() -> row_ids.Column { SpeciesTable.whole().ids_in("id") }
+}
+
+pub type Stages {}
+
+Stages is tables.OfTenant {
+  Tenant = ClassKind
+  name = "stage"
+  tenant_column = "class_id"
+}
+
+pub Stages is row_ids.Table {
+  Key = Int
+  fn column() -> row_ids.Column { Stages.whole().ids_in("id") }
+}
+
+pub fn species(member: Member) -> sql.Rows<SpeciesTable> { SpeciesTable.readable(member.class) }
+
+pub fn addable_species(member: Member) -> sql.Writable<SpeciesTable> {
+  SpeciesTable.writable(member.class)
+}
+
+pub fn editable_species(teacher: Teacher) -> sql.Writable<SpeciesTable> {
+  SpeciesTable.writable(teacher.member.class)
+}
+
+pub fn stages(member: Member) -> sql.Rows<Stages> { Stages.readable(member.class) }
+
+// A pupil can't write a stage that's marked as a basic food.
+pub fn addable_stages(member: Member) -> sql.Writable<Stages> {
+  Stages.writable(member.class).restrict_to("kind = 'consumer'")
+}
+
+pub fn editable_stages(teacher: Teacher) -> sql.Writable<Stages> {
+  Stages.writable(teacher.member.class)
+}

@@ -23,5 +23,27 @@ pub Migrations is db.Schema {
           unique (class_id, id))
         """,
     ),
+    db.step(
+      "create_species",
+      """
+        create table species (
+          id bigserial primary key,
+          class_id bigint not null references class,
+          name text not null,
+          name_key text not null,
+          unique (class_id, id),
+          unique (class_id, name_key));
+        create table stage (
+          id bigserial primary key,
+          class_id bigint not null,
+          species_id bigint not null,
+          name text not null,
+          name_key text not null,
+          kind text not null check (kind in ('consumer', 'producer', 'basic_food')),
+          foreign key (class_id, species_id) references species (class_id, id) on delete cascade,
+          unique (class_id, id),
+          unique (class_id, species_id, name_key))
+        """,
+    ),
   ]
 }

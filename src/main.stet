@@ -12,11 +12,13 @@ import server/http
 import ./access
 import ./classes
 import ./database
+import ./catalog
 import ./people
 
 fn add_routes(edit router: http.Router<Text>) {
   classes.add_routes(edit router)
   people.add_routes(edit router)
+  catalog.add_routes(edit router)
   router.health("/healthz", () => true)
 }
 

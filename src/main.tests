@@ -81,3 +81,77 @@ test "a new token ends the last one" {
     expect colleague.client.get("/people").status() == 401
   })
 }
+
+// ## Species
+
+data Species { id: Int, stages: List<Int> }
+
+fn add_species(by: TestClient, name: Str, stages: [Str] = []) -> Species {
+  added = by.post("/species", json.object().put("name", name).put("stages", stages).finish())
+  Species {
+    id: added.int_at("id"),
+    stages: List.filled_by(max(stages.size, 1), at => added.int_at("stages.{at}.id")),
+  }
+}
+
+fn mark(by: TestClient, stage: Int, kind: Str) -> Int {
+  by.put("/stages/{stage}/kind", json.object().put("kind", kind).finish()).status()
+}
+
+test "a species has separate life stages, or one with its own name" {
+  with_server(() => {
+    class = add_class()
+    frog = add_species(class.ann, "Frog", ["tadpole"])
+    _ = add_species(class.bo, "Algae")
+    expect class.bo.post("/species/{frog.id}/stages", named("adult")).status() == 201
+
+    listed = class.ann.get("/species")
+    expect listed.text_at("species.0.stages.0.name") == "tadpole"
+    expect listed.text_at("species.0.stages.1.name") == "adult"
+    expect listed.json_at("species.1.stages")
+      == `[{"id":2,"species":2,"name":"Algae","kind":"consumer"}]`
+  })
+}
+
+test "a name is used once, whatever its case" {
+  with_server(() => {
+    class = add_class()
+    (frog, newt) =
+      (add_species(class.ann, "Frog", ["tadpole", "adult"]), add_species(class.bo, "Newt"))
+    for refused in [
+      class.bo.post("/species", named(" FROG ")),
+      class.bo.post("/species", `{"name":"Toad","stages":["egg","Egg"]}`),
+      class.bo.post("/species/{frog.id}/stages", named("Tadpole")),
+      class.teacher.put("/species/{newt.id}/name", named("frog")),
+      class.teacher.put("/stages/{frog.stages[1]}/name", named("tadpole")),
+    ] {
+      expect refused.status() == 409 and refused.text_at("code") == "name_taken"
+    }
+
+    expect class.ann.get("/species").int_at("species.size") == 2
+    expect add_class("Year 6").ann.post("/species", named("Frog")).status() == 201
+  })
+}
+
+test "only a teacher marks a basic food, renames or deletes" {
+  with_server(() => {
+    class = add_class()
+    algae = add_species(class.ann, "Algea", ["spore", "mat"])
+    [spore, mat] = algae.stages else panic("it has two stages")
+    expect class.ann.post("/species", `{"name":"Moss","kind":"producer"}`).status() == 400
+
+    for (by, status) in [(class.ann, 403), (class.teacher, 204)] {
+      expect mark(by, mat, "producer") == status
+      expect by.put("/species/{algae.id}/name", named("Algae")).status() == status
+      expect by.put("/stages/{mat}/name", named("film")).status() == status
+      expect by.delete("/stages/{spore}").status() == status
+    }
+
+    expect class.bo.get("/species").json_at("species.0")
+      == `{"id":1,"name":"Algae","stages":[{"id":2,"species":1,"name":"film","kind":"producer"}]}`
+    expect class.teacher.delete("/stages/{mat}").text_at("code") == "last_stage"
+    expect class.ann.delete("/species/{algae.id}").status() == 403
+    expect class.teacher.delete("/species/{algae.id}").status() == 204
+    expect mark(class.teacher, mat, "producer") == 404
+  })
+}

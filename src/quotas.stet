@@ -6,6 +6,7 @@ import server/row
 
 pub table Quota | most: Int | counted: Literal {
   pupils        | 200       | "pupils in a class"
+  stages        | 500       | "life stages in a class"
 }
 
 // Fails with 409 unless `adding` more rows fit beside those that `count` counts. The caller has to

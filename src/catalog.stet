@@ -1,0 +1,138 @@
+// The class's list of species and their life stages. Anyone in the class adds to it, and a teacher
+// corrects it and marks the basic foods.
+import error
+import json { Json }
+import sql { Row }
+import unicode
+import server/db { Tx }
+import server/http { Created }
+import server/row_ids { Id }
+import server/verbs { Verbs }
+import ./access { Member, SpeciesTable, Stages, Teacher }
+import ./names { Name }
+import ./quotas { Quota }
+
+pub fn add_routes(edit router: http.Router<Text>) {
+  router.query("GET /species", list_species)
+  router.change("POST /species", add_species)
+  router.change("PUT /species/:id/name", rename_species)
+  router.change("DELETE /species/:id", delete_species)
+  router.change("POST /species/:id/stages", add_stage)
+  router.change("PUT /stages/:id/name", rename_stage)
+  router.change("PUT /stages/:id/kind", mark_stage)
+  router.change("DELETE /stages/:id", delete_stage)
+}
+
+// A producer makes its own food. A basic food is anything else that needs none, such as dead
+// leaves.
+pub table Kind | is_basic: Bool {
+  consumer     | false
+  producer     | true
+  basic_food   | true
+}
+
+pub Kind is Json
+pub Kind is Row
+
+data Stage is Json, Row { id: Id<Stages>, species: Int, name: Text, kind: Kind }
+data Species is Json { id: Id<SpeciesTable>, name: Text, stages: List<Stage> }
+data SpeciesRow is Row { id: Id<SpeciesTable>, name: Text }
+data SpeciesList is Json { species: List<Species> }
+
+const stage_columns: Sql = "id, species_id as species, name, kind"
+
+fn list_species(member: Member, edit tx: Tx) -> SpeciesList {
+  found = tx.all<SpeciesRow>("select id, name from {access.species(member)} order by id")
+  stages = tx.all<Stage>("select {stage_columns} from {access.stages(member)} order by id")
+  SpeciesList {
+    species: found.map(one => Species {
+      id: one.id,
+      name: one.name,
+      stages: stages.filter(stage => stage.species == one.id.value),
+    }),
+  }
+}
+
+data NewSpecies is Json { name: Name, stages: List<Name> = [] }
+
+// A species that lists no stages gets one, which has its own name.
+fn add_species(member: Member, edit tx: Tx, new: NewSpecies) -> Created<Species> {
+  added = tx.execute_one<SpeciesRow>("""
+    insert into {access.addable_species(member)} (name, name_key)
+    values ({new.name}, {unicode.name_key(new.name)})
+    on conflict (class_id, name_key) do nothing returning id, name
+    """)
+    else fail name_taken()
+
+  stage_names: List<Name> = if new.stages.is_empty() { [new.name] } else { new.stages }
+  check_room(member, edit tx, stage_names.size)
+  stages = stage_names.map(name => insert_stage(member, edit tx, added.id.value, name))
+  Created(Species { id: added.id, name: added.name, stages })
+}
+
+data Naming is Json { name: Name }
+
+fn add_stage(member: Member, edit tx: Tx, id: Int, new: Naming) -> Created<Stage> {
+  _ = error.found(tx.one<Int>("select id from {access.species(member)} where id = {id}"))
+  check_room(member, edit tx, 1)
+  Created(insert_stage(member, edit tx, id, new.name))
+}
+
+fn check_room(member: Member, edit tx: Tx, new_stages: Int) {
+  Quota.stages.check(edit tx, "select count(*) from {access.stages(member)}", new_stages)
+}
+
+fn insert_stage(member: Member, edit tx: Tx, species: Int, name: Str) -> Stage {
+  tx.execute_one<Stage>("""
+    insert into {access.addable_stages(member)} (species_id, name, name_key, kind)
+    values ({species}, {name}, {unicode.name_key(name)}, 'consumer')
+    on conflict (class_id, species_id, name_key) do nothing returning {stage_columns}
+    """)
+    else fail name_taken()
+}
+
+fn name_taken() -> error.Error { error.conflict("that name is taken", code: "name_taken") }
+
+fn rename_species(teacher: Teacher, edit tx: Tx, id: Int, new: Naming) {
+  rename(edit tx, """
+    update {access.editable_species(teacher)}
+    set name = {new.name}, name_key = {unicode.name_key(new.name)} where id = {id}
+    """)
+}
+
+fn rename_stage(teacher: Teacher, edit tx: Tx, id: Int, new: Naming) {
+  rename(edit tx, """
+    update {access.editable_stages(teacher)}
+    set name = {new.name}, name_key = {unicode.name_key(new.name)} where id = {id}
+    """)
+}
+
+fn rename(edit tx: Tx, update: sql.Statement) {
+  changed = tx.try_execute(update) catch error.Error { cause: :duplicate(_), .. } {
+    fail name_taken()
+  }
+
+  if changed == 0 { fail error.not_found() }
+}
+
+data Marking is Json { kind: Kind }
+
+fn mark_stage(teacher: Teacher, edit tx: Tx, id: Int, new: Marking) {
+  tx.must_change("update {access.editable_stages(teacher)} set kind = {new.kind} where id = {id}")
+}
+
+// Its stages go with it.
+fn delete_species(teacher: Teacher, edit tx: Tx, id: Int) {
+  tx.must_change("delete from {access.editable_species(teacher)} where id = {id}")
+}
+
+fn delete_stage(teacher: Teacher, edit tx: Tx, id: Int) {
+  stages = access.editable_stages(teacher)
+  species = error.found(tx.one<Int>("select species_id from {stages} where id = {id}"))
+  others = tx.all<Int>("select id from {stages} where species_id = {species} and id <> {id}")
+  if others.is_empty() {
+    fail error.conflict("a species needs a life stage", code: "last_stage")
+  }
+
+  tx.must_change("delete from {stages} where id = {id}")
+}
