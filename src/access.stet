@@ -165,3 +165,52 @@ pub fn addable_stages(member: Member) -> sql.Writable<Stages> {
 pub fn editable_stages(teacher: Teacher) -> sql.Writable<Stages> {
   Stages.writable(teacher.member.class)
 }
+
+// ## Observations and links
+
+pub type Observations {}
+
+Observations is tables.OfAuthor {
+  Tenant = ClassKind
+  name = "observation"
+  tenant_column = "class_id"
+  author_column = "observer_id"
+  mentions = ["stage_id", "food_id"]
+}
+
+pub Observations is row_ids.Table {
+  Key = Int
+  fn column() -> row_ids.Column { Observations.whole().ids_in("id") }
+}
+
+pub type Links {}
+
+Links is tables.OfTenant {
+  Tenant = ClassKind
+  name = "link"
+  tenant_column = "class_id"
+  mentions = ["eater_id", "food_id"]
+}
+
+pub fn observations(member: Member) -> sql.Rows<Observations> {
+  Observations.readable(member.class)
+}
+
+pub fn own_observations(member: Member) -> sql.Writable<Observations> {
+  Observations.mine(member.class, member.person)
+}
+
+pub fn deletable_observations(teacher: Teacher) -> tables.ByAnyone<Observations> {
+  Observations.by_anyone(teacher.member.class)
+}
+
+pub fn links(member: Member) -> sql.Rows<Links> { Links.readable(member.class) }
+
+// A pupil can't write a link that's approved or rejected.
+pub fn pending_links(member: Member) -> sql.Writable<Links> {
+  Links.writable(member.class).restrict_to("status = 'pending'")
+}
+
+pub fn editable_links(teacher: Teacher) -> sql.Writable<Links> {
+  Links.writable(teacher.member.class)
+}

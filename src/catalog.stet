@@ -121,7 +121,8 @@ fn mark_stage(teacher: Teacher, edit tx: Tx, id: Int, new: Marking) {
   tx.must_change("update {access.editable_stages(teacher)} set kind = {new.kind} where id = {id}")
 }
 
-// Its stages go with it.
+// Its stages go with it. The foreign keys refuse, with 409, to delete a stage that has been
+// observed.
 fn delete_species(teacher: Teacher, edit tx: Tx, id: Int) {
   tx.must_change("delete from {access.editable_species(teacher)} where id = {id}")
 }

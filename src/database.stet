@@ -45,5 +45,37 @@ pub Migrations is db.Schema {
           unique (class_id, species_id, name_key))
         """,
     ),
+    db.step(
+      "create_observation",
+      """
+        create table link (
+          id bigserial primary key,
+          class_id bigint not null,
+          season text not null check (season in ('spring', 'summer', 'autumn', 'winter')),
+          eater_id bigint not null,
+          food_id bigint not null,
+          status text not null check (status in ('pending', 'approved', 'rejected')),
+          foreign key (class_id, eater_id) references stage (class_id, id),
+          foreign key (class_id, food_id) references stage (class_id, id),
+          unique (class_id, season, eater_id, food_id));
+        create index link_by_class on link (class_id, id);
+        create table observation (
+          id bigserial primary key,
+          class_id bigint not null,
+          observer_id bigint not null,
+          season text not null check (season in ('spring', 'summer', 'autumn', 'winter')),
+          stage_id bigint not null,
+          food_id bigint,
+          note text not null,
+          recorded_at timestamptz not null default now(),
+          foreign key (class_id, observer_id) references person (class_id, id),
+          foreign key (class_id, stage_id) references stage (class_id, id),
+          foreign key (class_id, season, stage_id, food_id)
+            references link (class_id, season, eater_id, food_id));
+        create index observation_by_class on observation (class_id, id);
+        create index observation_by_observer on observation (class_id, observer_id);
+        create index observation_by_stage on observation (class_id, stage_id, season, food_id)
+        """,
+    ),
   ]
 }

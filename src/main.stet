@@ -12,6 +12,7 @@ import server/http
 import ./access
 import ./classes
 import ./database
+import ./observations
 import ./catalog
 import ./people
 
@@ -19,6 +20,7 @@ fn add_routes(edit router: http.Router<Text>) {
   classes.add_routes(edit router)
   people.add_routes(edit router)
   catalog.add_routes(edit router)
+  observations.add_routes(edit router)
   router.health("/healthz", () => true)
 }
 

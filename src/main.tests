@@ -1,8 +1,9 @@
 // These tests run the real server beside an empty database, on a simulated network and clock.
 import json
 import keys { FakeKeys }
+import tasks
 import server/db { Schema }
-import server/scenarios { TestClient, anonymous, as_user }
+import server/scenarios { Reply, TestClient, anonymous, as_user }
 import server/test_db
 
 with scenarios
@@ -153,5 +154,100 @@ test "only a teacher marks a basic food, renames or deletes" {
     expect class.ann.delete("/species/{algae.id}").status() == 403
     expect class.teacher.delete("/species/{algae.id}").status() == 204
     expect mark(class.teacher, mat, "producer") == 404
+  })
+}
+
+// ## Observations
+
+fn see(by: TestClient, stage: Int, season: Str = "spring") -> Reply {
+  by.post("/observations", json.object().put("season", season).put("stage", stage).finish())
+}
+
+fn see_eating(by: TestClient, eater: Int, food: Int, season: Str = "spring") -> Reply {
+  seen = json.object().put("season", season).put("stage", eater).put("eating", food)
+  by.post("/observations", seen.finish())
+}
+
+fn review(by: TestClient, link: Int, status: Str) -> Int {
+  by.put("/links/{link}/status", json.object().put("status", status).finish()).status()
+}
+
+fn add_stage(class: Class, name: Str) -> Int { add_species(class.ann, name).stages[0] }
+
+test "pupils record what they find, and only of their own class's stages" {
+  with_server(() => {
+    class = add_class()
+    (snail, algae) = (add_stage(class, "Snail"), add_stage(class, "Algae"))
+    stranger = add_stage(add_class("Year 6"), "Newt")
+    seen = class.ann.post("/observations", `{"season":"winter","stage":1,"note":"Under a leaf"}`)
+    expect seen.int_at("observer") == 2 and seen.text_at("note") == "Under a leaf"
+    expect see_eating(class.bo, snail, algae).status() == 201
+
+    expect class.bo.get("/observations").int_at("items.size") == 2
+    expect class.bo.get("/observations?season=winter").int_at("items.size") == 1
+    expect class.bo.get("/observations?stage={algae}").int_at("items.size") == 1
+    expect class.bo.get("/observations?season=winter&stage={algae}").int_at("items.size") == 0
+
+    expect see(class.ann, stranger).text_at("field") == "stage"
+    expect see_eating(class.ann, snail, stranger).text_at("field") == "eating"
+    expect see(class.ann, snail, "monsoon").status() == 400
+  })
+}
+
+test "only a teacher decides on a link, and seeing it again doesn't undo that" {
+  with_server(() => {
+    class = add_class()
+    (snail, algae) = (add_stage(class, "Snail"), add_stage(class, "Algae"))
+    _ = see_eating(class.ann, algae, snail)
+    expect review(class.ann, 1, "approved") == 403
+    expect review(class.teacher, 1, "rejected") == 204
+    _ = see_eating(class.bo, algae, snail)
+    _ = see_eating(class.bo, algae, snail, "summer")
+
+    expect class.ann.get("/links?season=spring").json_at("items")
+      == `[{"id":1,"season":"spring","eater":2,"food":1,"status":"rejected","observations":2}]`
+    expect class.ann.get("/links?status=pending").text_at("items.0.season") == "summer"
+  })
+}
+
+test "a link goes with its last observation, and an observed stage can't be deleted" {
+  with_server(() => {
+    class = add_class()
+    (snail, algae) = (add_species(class.ann, "Snail"), add_species(class.ann, "Algae"))
+    seen =
+      [class.ann, class.bo].map(by => see_eating(by, snail.stages[0], algae.stages[0]).int_at("id"))
+    expect class.ann.delete("/observations/{seen[0]}").status() == 403
+
+    for at, id in seen {
+      expect class.teacher.delete("/species/{snail.id}").status() == 409
+      expect class.teacher.delete("/species/{algae.id}").status() == 409
+      expect class.teacher.delete("/observations/{id}").status() == 204
+      expect class.ann.get("/links").int_at("items.size") == 1 - at
+    }
+
+    expect class.teacher.delete("/species/{algae.id}").status() == 204
+  })
+}
+
+test "pupils who see the same thing at once propose one link" {
+  with_server(() => {
+    class = add_class()
+    (snail, algae) = (add_stage(class, "Snail"), add_stage(class, "Algae"))
+    people = [class.ann, class.bo, class.teacher]
+    statuses = tasks.map_index(3, at => see_eating(people[at], snail, algae).status())
+    expect statuses == [201, 201, 201]
+
+    links = class.ann.get("/links")
+    expect links.int_at("items.size") == 1 and links.int_at("items.0.observations") == 3
+  })
+}
+
+test "a retry doesn't record an observation twice, even if a reply is lost" {
+  with_server(() => {
+    class = add_class()
+    (ann, snail) = (class.ann.with_header("idempotency-key", "k"), add_stage(class, "Snail"))
+    _ = simulate(only: [:lost_reply], () => see(ann, snail))
+    expect see(ann, snail).status() == 201
+    expect class.bo.get("/observations").int_at("items.size") == 1
   })
 }

@@ -1,0 +1,152 @@
+// What the class has seen. An observation of one stage eating another proposes a link for that
+// season, which feeds nobody until a teacher approves it.
+import error
+import json { Json }
+import sql { Row }
+import server/db { Page, Tx }
+import server/http { Created }
+import server/owned
+import server/row
+import server/row_ids { Id }
+import server/verbs { Verbs }
+import ./access { Member, Observations, Teacher }
+import ./quotas { Quota }
+import ./seasons { Season }
+
+pub fn add_routes(edit router: http.Router<Text>) {
+  router.query("GET /observations", list_observations)
+  router.change("POST /observations", observe)
+  router.change("DELETE /observations/:id", delete_observation)
+  router.query("GET /links", list_links)
+  router.change("PUT /links/:id/status", review_link)
+}
+
+// ## Observations
+
+type Note = Text where it.char_count() <= 1_000
+
+data NewObservation is Json { season: Season, stage: Int, eating: Int? = none, note: Note = "" }
+
+data Observation is Json, Row {
+  id: Id<Observations>,
+  observer: Int,
+  season: Season,
+  stage: Int,
+  eating: Int?,
+  note: Text,
+  recorded_at: Moment,
+}
+
+const observation_columns: Sql =
+  "id, observer_id as observer, season, stage_id as stage, food_id as eating, note, recorded_at"
+
+data ObservationFilter is http.Query { season: Season? = none, stage: Int? = none }
+
+fn list_observations(
+  member: Member,
+  edit tx: Tx,
+  filter: ObservationFilter,
+  paging: owned.Wanted<100>,
+) -> Page<Observation> {
+  var rows: sql.Rows<Observation> =
+    "select {observation_columns} from {access.observations(member)}"
+  if filter.season is some(season) { rows = rows.where("season = {season}") }
+  if filter.stage is some(stage) { rows = rows.where("(stage = {stage} or eating = {stage})") }
+  tx.page<Observation>(rows, "id", paging.page())
+}
+
+fn observe(member: Member, edit tx: Tx, new: NewObservation) -> Created<Observation> {
+  check_stage(member, edit tx, "stage", new.stage)
+  if new.eating is some(food) {
+    check_stage(member, edit tx, "eating", food)
+    propose_link(member, edit tx, new.season, new.stage, food)
+  }
+
+  own = access.own_observations(member)
+  Quota.observations.check(edit tx, "select count(*) from {own}")
+  Created(row.required(tx.execute_one<Observation>("""
+    insert into {own} (season, stage_id, food_id, note)
+    values ({new.season}, {new.stage}, {new.eating}, {new.note}) returning {observation_columns}
+    """)))
+}
+
+fn check_stage(member: Member, edit tx: Tx, field: Str, id: Int) {
+  found = tx.one<Int>("select id from {access.stages(member)} where id = {id}")
+  _ = error.check_field(field, found, "isn't one of this class's life stages")
+}
+
+// A link goes with the last observation of it, so that the web has nothing that nobody saw.
+fn delete_observation(teacher: Teacher, edit tx: Tx, id: Int) {
+  observations = access.observations(teacher.member)
+  seen = error.found(
+    tx.one<Observation>("select {observation_columns} from {observations} where id = {id}")
+  )
+  tx.must_change("delete from {access.deletable_observations(teacher)} where id = {id}")
+
+  food = seen.eating else return
+  tx.execute("""
+    delete from {access.editable_links(teacher)}
+    where season = {seen.season} and eater_id = {seen.stage} and food_id = {food}
+      and not exists (
+        select 1 from {observations} other
+        where other.season = link.season
+          and other.stage_id = link.eater_id and other.food_id = link.food_id)
+    """)
+}
+
+// ## Links
+
+type Status = pending | approved | rejected
+Status is Json
+Status is Row
+
+data Link is Json, Row {
+  id: Int,
+  season: Season,
+  eater: Int,
+  food: Int,
+  status: Status,
+  observations: Int,
+}
+
+// Seeing it again doesn't undo a teacher's decision.
+fn propose_link(member: Member, edit tx: Tx, season: Season, eater: Int, food: Int) {
+  links = access.links(member)
+  known = tx.one<Int>(
+    "select id from {links} where season = {season} and eater_id = {eater} and food_id = {food}"
+  )
+  if known is not none { return }
+
+  Quota.links.check(edit tx, "select count(*) from {links}")
+  tx.execute("""
+    insert into {access.pending_links(member)} (season, eater_id, food_id, status)
+    values ({season}, {eater}, {food}, 'pending')
+    """)
+}
+
+data LinkFilter is http.Query { season: Season? = none, status: Status? = none }
+
+fn list_links(
+  member: Member,
+  edit tx: Tx,
+  filter: LinkFilter,
+  paging: owned.Wanted<100>,
+) -> Page<Link> {
+  var rows: sql.Rows<Link> = """
+    select id, season, eater_id as eater, food_id as food, status,
+      (select count(*) from {access.observations(member)} seen
+       where seen.season = link.season
+         and seen.stage_id = link.eater_id and seen.food_id = link.food_id) as observations
+    from {access.links(member)}
+    """
+  if filter.season is some(season) { rows = rows.where("season = {season}") }
+  if filter.status is some(status) { rows = rows.where("status = {status}") }
+  tx.page<Link>(rows, "id", paging.page())
+}
+
+data Review is Json { status: Status }
+
+fn review_link(teacher: Teacher, edit tx: Tx, id: Int, review: Review) {
+  links = access.editable_links(teacher)
+  tx.must_change("update {links} set status = {review.status} where id = {id}")
+}
