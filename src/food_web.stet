@@ -1,0 +1,90 @@
+// One season's food web, and who is fed in it. Here a life stage is known by its position in the
+// web. A chain lists stages from a basic food upward, each eaten by the next.
+
+pub data Stage { is_basic: Bool, foods: List<Int> }
+
+pub data Web { stages: List<Stage> }
+  where stages.all(stage => stage.foods.all(food => 0 <= food < stages.size))
+
+// Whether a chain starts at a basic food, follows the web's links, and has nothing that's removed.
+pub spec fn Web.is_chain(self, chain: [Int], removed: [Int]) -> Bool {
+  chain.size > 0
+    and (every stage in chain { 0 <= stage < @stages.size and not removed.has(stage) })
+    and @stages[chain[0]].is_basic
+    and every at in 1..chain.size { @stages[chain[at]].foods.has(chain[at - 1]) }
+}
+
+// The spec's rule: a stage is fed only while some chain leads from it to a basic food.
+pub spec fn Web.is_fed(self, stage: Int, removed: [Int]) -> Bool {
+  any chain: List<Int> { @is_chain(chain, removed) and chain[chain.size - 1] == stage }
+}
+
+// Whether each chain in `known` is real, and ends at the stage that it's listed for.
+pub spec fn Web.are_chains(self, known: [List<Int>?], removed: [Int]) -> Bool {
+  every stage, found in known {
+    if found is some(chain) { @is_chain(chain, removed) and chain[chain.size - 1] == stage }
+  }
+}
+
+// Returns a shortest chain that feeds each stage once `removed` have gone, or none if it's unfed.
+pub fn Web.trace(self, removed: [Int]) -> List<List<Int>?> {
+  claim result.size == @stages.size
+  claim every stage, found in result { (found is not none) == @is_fed(stage, removed) }
+  claim @are_chains(result, removed)
+
+  var chains = List<List<Int>?>.filled(@stages.size, none)
+  loop {
+    invariant chains.size == @stages.size and @are_chains(chains, removed)
+
+    // Each round only builds on earlier rounds, which is what keeps the chains shortest.
+    longer = List.filled_by(@stages.size, stage => @chain_from(chains, stage, removed))
+    if longer == chains {
+      prove every chain: List<Int> {
+        if @is_chain(chain, removed) { chains[chain[chain.size - 1]] is not none }
+      } by {
+        @nothing_is_missed(chains, chain, removed, chain.size - 1)
+      }
+
+      return chains
+    }
+
+    chains = longer
+  }
+}
+
+// Returns the chain that `stage` has in `known`, or else one that's a step on from those.
+fn Web.chain_from(self, known: [List<Int>?], stage: Int, removed: [Int]) -> List<Int>? {
+  require known.size == @stages.size, 0 <= stage < known.size
+  proved require @are_chains(known, removed)
+  claim if result is none { not @can_eat(known, stage, removed) }
+  claim if result is some(chain) { @is_chain(chain, removed) and chain[chain.size - 1] == stage }
+
+  if known[stage] is some(chain) { return chain }
+  if removed.has(stage) { return none }
+  if @stages[stage].is_basic { return [stage] }
+  for food in @stages[stage].foods {
+    if known[food] is some(chain) { return chain + [stage] }
+  }
+
+  none
+}
+
+// Once no stage can be added to `known`, it has every stage of every chain.
+proof fn Web.nothing_is_missed(self, known: [List<Int>?], chain: [Int], removed: [Int], at: Int) {
+  require known.size == @stages.size, @is_chain(chain, removed), 0 <= at < chain.size
+  require every stage, found in known {
+    if found is none { not @can_eat(known, stage, removed) }
+  }
+
+  claim known[chain[at]] is not none
+  decreases at
+
+  if at > 0 { @nothing_is_missed(known, chain, removed, at - 1) }
+}
+
+spec fn Web.can_eat(self, known: [List<Int>?], stage: Int, removed: [Int]) -> Bool {
+  require known.size == @stages.size, 0 <= stage < known.size
+
+  not removed.has(stage)
+    and (@stages[stage].is_basic or any food in @stages[stage].foods { known[food] is not none })
+}
