@@ -12,6 +12,7 @@ import server/http
 import ./access
 import ./classes
 import ./database
+import ./tracing
 import ./observations
 import ./catalog
 import ./people
@@ -21,6 +22,7 @@ fn add_routes(edit router: http.Router<Text>) {
   people.add_routes(edit router)
   catalog.add_routes(edit router)
   observations.add_routes(edit router)
+  tracing.add_routes(edit router)
   router.health("/healthz", () => true)
 }
 

@@ -251,3 +251,56 @@ test "a retry doesn't record an observation twice, even if a reply is lost" {
     expect class.bo.get("/observations").int_at("items.size") == 1
   })
 }
+
+// ## Each season's web
+
+fn add_link(class: Class, eater: Int, food: Int, season: Str = "spring") {
+  expect see_eating(class.ann, eater, food, season).status() == 201
+  link = class.teacher.get("/links?status=pending").int_at("items.0.id")
+  expect review(class.teacher, link, "approved") == 204
+}
+
+fn is_first_stage_fed(class: Class, season: Str = "spring") -> Bool {
+  class.bo.get("/seasons/{season}/web").json_at("stages.0.is_fed") == "true"
+}
+
+test "only approved links of that season feed anyone, and only from a marked food" {
+  with_server(() => {
+    class = add_class()
+    (snail, algae) = (add_stage(class, "Snail"), add_stage(class, "Algae"))
+    _ = see(class.ann, snail, "winter")
+    add_link(class, snail, algae)
+    _ = see(class.ann, algae)
+    _ = see(class.ann, algae, "winter")
+
+    for (kind, is_fed) in [("consumer", false), ("basic_food", true), ("producer", true)] {
+      expect mark(class.teacher, algae, kind) == 204
+      expect is_first_stage_fed(class) == is_fed and not is_first_stage_fed(class, "winter")
+    }
+
+    for (status, is_fed) in [("pending", false), ("rejected", false), ("approved", true)] {
+      expect review(class.teacher, 1, status) == 204
+      expect is_first_stage_fed(class) == is_fed
+    }
+  })
+}
+
+test "a season's web has what was seen in it, and the food of its approved links" {
+  with_server(() => {
+    class = add_class()
+    shark = add_stage(class, "Shark")
+    algae = add_stage(class, "Algae")
+    tadpole = add_species(class.ann, "Frog", ["adult", "tadpole"]).stages[1]
+    _ = mark(class.teacher, algae, "producer")
+    add_link(class, tadpole, algae)
+    _ = see_eating(class.bo, tadpole, shark)
+
+    web = class.ann.get("/seasons/spring/web")
+    expect web.int_at("stages.size") == 2 and web.int_at("stages.0.id") == algae
+    expect web.json_at("stages.1")
+      == `{"id":4,"species":3,"species_name":"Frog","name":"tadpole",`
+        + `"kind":"consumer","foods":[2],"is_fed":true,"shortest_chain":[2,4]}`
+    expect class.ann.get("/seasons/summer/web").body == `{"season":"summer","stages":[]}`
+    expect class.ann.get("/seasons/monsoon/web").status() == 404
+  })
+}

@@ -23,7 +23,10 @@ pub fn Sketch.web(self) -> Web {
 // Every path from a basic food that has no stage twice, and none of `removed`, by brute force.
 pub fn all_paths(web: Web, removed: [Int]) -> List<List<Int>> {
   var paths = List<List<Int>>(), done = 0
-  for at, stage in web.stages { if stage.is_basic and not removed.has(at) { paths.push([at]) } }
+  for at, stage in web.stages {
+    if stage.is_basic and not removed.has(at) { paths.push([at]) }
+  }
+
   while done < paths.size {
     path = copy paths[done]
     for at, stage in web.stages {
