@@ -304,3 +304,63 @@ test "a season's web has what was seen in it, and the food of its approved links
     expect class.ann.get("/seasons/monsoon/web").status() == 404
   })
 }
+
+data Pond { algae: Species, frog: Species, snail: Species, beetle: Species, heron: Species }
+
+// Tadpoles and snails eat algae. Beetles eat tadpoles, adult frogs eat beetles and snails, and
+// herons eat adult frogs. Snails also eat dead leaves.
+fn stock_pond(class: Class, prefix: Str = "") -> Pond {
+  pond = Pond {
+    algae: add_species(class.ann, "{prefix}Algae"),
+    frog: add_species(class.ann, "{prefix}Frog", ["tadpole", "adult"]),
+    snail: add_species(class.ann, "{prefix}Snail"),
+    beetle: add_species(class.bo, "{prefix}Beetle"),
+    heron: add_species(class.bo, "{prefix}Heron"),
+  }
+
+  leaves = add_stage(class, "{prefix}Dead leaves")
+  (algae, snail, beetle) = (pond.algae.stages[0], pond.snail.stages[0], pond.beetle.stages[0])
+  (tadpole, frog) = (pond.frog.stages[0], pond.frog.stages[1])
+  _ = mark(class.teacher, algae, "producer")
+  _ = mark(class.teacher, leaves, "basic_food")
+  for (eater, food) in [
+    (tadpole, algae),
+    (snail, algae),
+    (snail, leaves),
+    (beetle, tadpole),
+    (frog, beetle),
+    (frog, snail),
+    (pond.heron.stages[0], frog),
+  ] {
+    add_link(class, eater, food)
+  }
+
+  pond
+}
+
+// The names in a list of stages.
+fn names_at(reply: Reply, path: Str) -> Text {
+  List.filled_by(reply.int_at("{path}.size"), at => reply.text_at("{path}.{at}.name")).join(", ")
+}
+
+test "a season's chains are listed a page at a time" {
+  with_server(() => {
+    class = add_class()
+    _ = stock_pond(class)
+    first = class.ann.get("/seasons/spring/chains?limit=2")
+    expect first.int_at("items.size") == 2
+    expect names_at(first, "items.0") == "Algae, tadpole, Beetle, adult, Heron"
+    expect names_at(first, "items.1") == "Algae, Snail, adult, Heron"
+
+    next_page = "/seasons/spring/chains?after={first.text_at("next")}"
+    second = class.ann.get(next_page)
+    expect second.int_at("items.size") == 1 and not second.contains(`"next"`)
+    expect names_at(second, "items.0") == "Dead leaves, Snail, adult, Heron"
+    expect class.ann.get("/seasons/winter/chains").int_at("items.size") == 0
+    expect class.ann.get("/seasons/spring/chains?after=1-x").status() == 400
+
+    // This is the link from snails to algae.
+    _ = review(class.teacher, 2, "rejected")
+    expect class.ann.get(next_page).text_at("code") == "web_changed"
+  })
+}

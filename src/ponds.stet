@@ -48,3 +48,11 @@ pub fn load(member: Member, edit tx: Tx, season: Season) -> Pond {
 pub fn Pond.ids(self, positions: [Int]) -> List<Int> {
   positions.map(at => @residents[at].label.id)
 }
+
+pub fn Pond.labels(self, positions: [Int]) -> List<Label> {
+  positions.map(at => copy @residents[at].label)
+}
+
+pub fn Pond.position_of(self, id: Int) -> Int? {
+  @residents.find_where(resident => resident.label.id == id)
+}

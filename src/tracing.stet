@@ -1,15 +1,18 @@
-// Shows each season's web.
+// Shows each season's web, and the food chains in it.
+import error
 import json { Json }
-import server/db { Tx }
+import server/db { Page, Tx }
 import server/http
 import server/verbs { Verbs }
 import ./access { Member }
 import ./catalog { Kind }
-import ./ponds
+import ./chains
+import ./ponds { Label, Pond }
 import ./seasons { Season }
 
 pub fn add_routes(edit router: http.Router<Text>) {
   router.query("GET /seasons/:season/web", show_web)
+  router.query("GET /seasons/:season/chains", list_chains)
 }
 
 data StageView is Json {
@@ -43,4 +46,51 @@ fn show_web(member: Member, edit tx: Tx, season: Season) -> WebView {
   }
 
   WebView { season, stages }
+}
+
+type PageSize = Int where 1 <= it <= 100
+data ChainPaging is http.Query { after: Text? = none, limit: PageSize = 100 }
+
+// A page of very long chains ends early, once it has this many stages.
+const stages_per_page = 1_000
+
+fn list_chains(
+  member: Member,
+  edit tx: Tx,
+  season: Season,
+  paging: ChainPaging,
+) -> Page<List<Label>> {
+  pond = ponds.load(member, edit tx, season)
+  var previous = if paging.after is some(cursor) { read_cursor(pond, cursor) } else { List<Int>() }
+  var items = List<List<Label>>(), shown = 0
+  while chains.next_chain(pond.web, previous) is some(chain) {
+    if items.size == paging.limit or shown >= stages_per_page {
+      return Page { items, next: pond.ids(previous).map(id => "{id}").join("-") }
+    }
+
+    items.push(pond.labels(chain))
+    shown += chain.size
+    previous = chain
+  }
+
+  Page { items, next: none }
+}
+
+// A cursor has the ids of the last chain that was shown, as in "3-12-7".
+fn read_cursor(pond: Pond, cursor: Str) -> List<Int> {
+  var path = List<Int>()
+  for part in cursor.split('-') {
+    id = error.check_field("after", part.to_int(), "isn't from an earlier page")
+    path.push(pond.position_of(id) else fail web_changed())
+  }
+
+  if not chains.is_start_of_chain(pond.web, path) { fail web_changed() }
+  path
+}
+
+fn web_changed() -> error.Error {
+  error.conflict(
+    "that chain isn't in the web now, so start from the first page",
+    code: "web_changed",
+  )
 }
