@@ -8,3 +8,9 @@ limits src/main.stet
   // One file says which rows a statement can reach.
   only src/access may use server/tables
   nobody may use db.unchecked
+
+  // Only these modules can write the class's records, so an experiment can't.
+  only src/catalog may use src/access.addable_species, src/access.editable_species
+  only src/catalog may use src/access.addable_stages, src/access.editable_stages
+  only src/observations may use src/access.own_observations, src/access.deletable_observations
+  only src/observations may use src/access.pending_links, src/access.editable_links

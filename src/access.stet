@@ -214,3 +214,35 @@ pub fn pending_links(member: Member) -> sql.Writable<Links> {
 pub fn editable_links(teacher: Teacher) -> sql.Writable<Links> {
   Links.writable(teacher.member.class)
 }
+
+// ## Experiments
+
+pub type Experiments {}
+
+Experiments is tables.OfAuthor {
+  Tenant = ClassKind
+  name = "experiment"
+  tenant_column = "class_id"
+  author_column = "author_id"
+}
+
+pub Experiments is row_ids.Table {
+  Key = Int
+  fn column() -> row_ids.Column { Experiments.whole().ids_in("id") }
+}
+
+pub fn own_experiments(member: Member) -> sql.Writable<Experiments> {
+  Experiments.mine(member.class, member.person)
+}
+
+// A teacher sees everyone's. A pupil sees only their own, and so can't copy an answer.
+pub fn visible_experiments(member: Member) -> sql.Rows<Experiments> {
+  match member.role {
+    :teacher => Experiments.readable(member.class)
+    :pupil => own_experiments(member).read_only()
+  }
+}
+
+pub fn deletable_experiments(teacher: Teacher) -> tables.ByAnyone<Experiments> {
+  Experiments.by_anyone(teacher.member.class)
+}

@@ -77,5 +77,20 @@ pub Migrations is db.Schema {
         create index observation_by_stage on observation (class_id, stage_id, season, food_id)
         """,
     ),
+    db.step(
+      "create_experiment",
+      """
+        create table experiment (
+          id bigserial primary key,
+          class_id bigint not null,
+          author_id bigint not null,
+          season text not null check (season in ('spring', 'summer', 'autumn', 'winter')),
+          outcome jsonb not null,
+          run_at timestamptz not null default now(),
+          foreign key (class_id, author_id) references person (class_id, id));
+        create index experiment_by_class on experiment (class_id, id);
+        create index experiment_by_author on experiment (class_id, author_id, id)
+        """,
+    ),
   ]
 }

@@ -12,6 +12,7 @@ import server/http
 import ./access
 import ./classes
 import ./database
+import ./experiments
 import ./tracing
 import ./observations
 import ./catalog
@@ -23,6 +24,7 @@ fn add_routes(edit router: http.Router<Text>) {
   catalog.add_routes(edit router)
   observations.add_routes(edit router)
   tracing.add_routes(edit router)
+  experiments.add_routes(edit router)
   router.health("/healthz", () => true)
 }
 

@@ -364,3 +364,123 @@ test "a season's chains are listed a page at a time" {
     expect class.ann.get(next_page).text_at("code") == "web_changed"
   })
 }
+
+// ## Experiments
+
+fn remove(by: TestClient, species: Species, prediction: [Int], season: Str = "spring") -> Reply {
+  body =
+    json.object().put("season", season).put("species", species.id).put("prediction", prediction)
+  by.post("/experiments", body.finish())
+}
+
+fn waves_in(reply: Reply) -> List<Text> {
+  List.filled_by(reply.int_at("outcome.waves.size"), at => {
+    expect reply.int_at("outcome.waves.{at}.wave") == at + 1
+    names_at(reply, "outcome.waves.{at}.lost")
+  })
+}
+
+test "an experiment answers with waves, and compares them with the prediction" {
+  with_server(() => {
+    class = add_class()
+    pond = stock_pond(class)
+    _ = see(class.bo, add_stage(class, "Leech"))
+    (tadpole, snail) = (pond.frog.stages[0], pond.snail.stages[0])
+
+    // The adult frogs still have snails, which still have dead leaves.
+    ran = remove(class.ann, pond.algae, [tadpole, snail, tadpole])
+    expect names_at(ran, "outcome.removed") == "Algae"
+    expect waves_in(ran) == ["tadpole", "Beetle"]
+    expect names_at(ran, "outcome.already_unfed") == "Leech"
+    expect names_at(ran, "outcome.prediction.right") == "tadpole"
+    expect names_at(ran, "outcome.prediction.wrong") == "Snail"
+    expect names_at(ran, "outcome.prediction.missed") == "Beetle"
+
+    expect waves_in(remove(class.ann, pond.heron, [])).is_empty()
+  })
+}
+
+test "removing a species removes all of its stages" {
+  with_server(() => {
+    class = add_class()
+    ran = remove(class.ann, stock_pond(class).frog, [])
+    expect names_at(ran, "outcome.removed") == "tadpole, adult"
+    expect waves_in(ran) == ["Beetle, Heron"]
+  })
+}
+
+test "a loop that's cut off falls in one wave" {
+  with_server(() => {
+    class = add_class()
+    pond = stock_pond(class)
+    nymph = add_stage(class, "Nymph")
+    add_link(class, nymph, pond.beetle.stages[0])
+    add_link(class, pond.beetle.stages[0], nymph)
+    add_link(class, nymph, nymph)
+    expect waves_in(remove(class.ann, pond.algae, [])) == ["tadpole", "Beetle, Nymph"]
+  })
+}
+
+test "an experiment has to be about that season's web" {
+  with_server(() => {
+    class = add_class()
+    pond = stock_pond(class)
+    unseen = add_species(class.ann, "Otter")
+    for (refused, field) in [
+      (remove(class.ann, pond.algae, [], "winter"), "species"),
+      (remove(class.ann, unseen, []), "species"),
+      (remove(class.ann, pond.algae, unseen.stages), "prediction"),
+      (remove(class.ann, pond.algae, pond.algae.stages), "prediction"),
+      (class.ann.post("/experiments", `{"season":"spring","species":1}`), "prediction"),
+    ] {
+      expect refused.status() == 400 and refused.text_at("field") == field
+    }
+
+    expect class.teacher.get("/experiments").int_at("items.size") == 0
+  })
+}
+
+fn class_records() -> List<List<List<Text?>>> {
+  [
+    test_db.rows("select * from species order by id"),
+    test_db.rows("select * from stage order by id"),
+    test_db.rows("select * from link order by id"),
+    test_db.rows("select * from observation order by id"),
+  ]
+}
+
+test "experiments alter no records, and don't affect one another" {
+  with_server(() => {
+    class = add_class()
+    pond = stock_pond(class)
+    before = class_records()
+    alone = remove(class.ann, pond.algae, []).json_at("outcome")
+
+    tried = [pond.frog, pond.algae, pond.snail, pond.beetle]
+    outcomes = tasks.map_index(4, at => remove(class.bo, tried[at], []).json_at("outcome"))
+    expect outcomes[1] == alone
+    expect class_records() == before
+  })
+}
+
+test "an experiment is kept as it was run, for its author and the teacher" {
+  with_server(() => {
+    class = add_class()
+    pond = stock_pond(class)
+    ran = remove(class.ann, pond.algae, pond.beetle.stages)
+    path = "/experiments/{ran.int_at("id")}"
+    add_link(class, pond.beetle.stages[0], pond.snail.stages[0])
+    expect waves_in(remove(class.bo, pond.algae, [])) == ["tadpole"]
+
+    expect class.ann.get(path).body == ran.body and class.teacher.get(path).body == ran.body
+    expect class.bo.get(path).status() == 404
+    expect class.teacher.get("/experiments").int_at("items.size") == 2
+
+    own = class.ann.get("/experiments")
+    expect own.int_at("items.size") == 1 and own.text_at("items.0.species_name") == "Algae"
+    expect ["right", "wrong", "missed"].map(field => own.int_at("items.0.{field}")) == [1, 0, 1]
+
+    expect class.ann.delete(path).status() == 403 and class.teacher.delete(path).status() == 204
+    expect class.ann.get(path).status() == 404
+  })
+}

@@ -9,6 +9,7 @@ pub table Quota | most: Int | counted: Literal {
   stages        | 500       | "life stages in a class"
   links         | 10_000    | "links in a class"
   observations  | 2_000     | "observations by one person"
+  experiments   | 500       | "experiments by one person"
 }
 
 // Fails with 409 unless `adding` more rows fit beside those that `count` counts. The caller has to
