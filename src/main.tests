@@ -1,7 +1,9 @@
 // These tests run the real server beside an empty database, on a simulated network and clock.
 import json
 import keys { FakeKeys }
+import sql
 import tasks
+import server/access_test { Customer }
 import server/db { Schema }
 import server/scenarios { Reply, TestClient, anonymous, as_user }
 import server/test_db
@@ -482,5 +484,75 @@ test "an experiment is kept as it was run, for its author and the teacher" {
 
     expect class.ann.delete(path).status() == 403 and class.teacher.delete(path).status() == 204
     expect class.ann.get(path).status() == 404
+  })
+}
+
+// ## Every route
+
+// The access test knows a row by its number alone. If tables share numbers, it can take one class's
+// species 9 for the other's stage 9.
+fn with_distinct_ids(scene: fn()) {
+  offsets: Sql = """
+    select setval('class_id_seq', 1000), setval('person_id_seq', 2000),
+      setval('species_id_seq', 3000), setval('stage_id_seq', 4000), setval('link_id_seq', 5000),
+      setval('observation_id_seq', 6000), setval('experiment_id_seq', 7000)
+    """
+  test_db.run(main, database.Migrations.steps, inserts: [offsets], scene)
+}
+
+fn set_up_class(name: Str) -> Customer {
+  class = add_class(name)
+  algae = add_species(class.ann, "{name} algae")
+  frog = add_species(class.ann, "{name} frog", ["{name} tadpole", "{name} adult", "{name} spawn"])
+  _ = add_species(class.bo, "{name} newt")
+  _ = mark(class.teacher, algae.stages[0], "producer")
+  for eater in frog.stages[..2] { add_link(class, eater, algae.stages[0]) }
+  for by in [class.ann, class.teacher] { _ = remove(by, algae, frog.stages[..1]) }
+  for season in ["summer", "autumn", "winter"] {
+    _ = see(class.bo, algae.stages[0], season)
+    _ = remove(class.bo, algae, [], season)
+  }
+
+  toad = add_species(class.bo, "{name} toad", ["{name} spawn", "{name} adult"])
+  _ = class.teacher.delete("/stages/{toad.stages[0]}")
+  _ = class.teacher.delete("/species/{toad.id}")
+  for list in ["/observations", "/links", "/experiments", "/seasons/spring/chains"] {
+    _ = class.teacher.get("{list}?after={class.teacher.get("{list}?limit=1").text_at("next")}")
+  }
+
+  Customer {
+    people: [class.teacher, class.ann, class.bo],
+    staff: [admin()],
+    staff_only: ["/classes/*", "/teachers/*"],
+    never_changes: [
+      ([class.ann, class.bo], "select * from link where status <> 'pending'"),
+      ([class.ann, class.bo], "select * from stage where kind <> 'consumer'"),
+      ([class.ann, class.bo], "select id, name, role, token_hash::text from person"),
+    ],
+    refused: [(class.ann, "PUT DELETE /*")],
+  }
+}
+
+// This finds each route by itself, including any that's added later.
+test "each route keeps classes apart, and a pupil can't do a teacher's job" {
+  set_time_limit(10m)
+  access_test.run(with_distinct_ids, set_up_class, read_rows: test_db.rows)
+}
+
+// ## Quotas
+
+test "when two pupils want the last place for a stage, only one gets it" {
+  with_server(() => {
+    class = add_class()
+    stages = List.filled_by(499, at => "instar {at}")
+    many = json.object().put("name", "Mayfly").put("stages", stages).finish()
+    expect class.ann.post("/species", many).status() == 201
+    expect class.ann.post("/species", `{"name":"Frog","stages":["a","b"]}`).text_at("code")
+      == "quota"
+
+    pupils = [class.ann, class.bo]
+    statuses = tasks.map_index(2, at => pupils[at].post("/species", named("Snail {at}")).status())
+    expect statuses.sorted() == [201, 409]
+    expect class.ann.get("/species").int_at("species.size") == 2
   })
 }
