@@ -121,10 +121,9 @@ fn mark_stage(teacher: Teacher, edit tx: Tx, id: Int, new: Marking) {
   tx.must_change("update {access.editable_stages(teacher)} set kind = {new.kind} where id = {id}")
 }
 
-// Its stages go with it. The foreign keys refuse, with 409, to delete a stage that has been
-// observed.
+// Its stages go with it.
 fn delete_species(teacher: Teacher, edit tx: Tx, id: Int) {
-  tx.must_change("delete from {access.editable_species(teacher)} where id = {id}")
+  delete_unobserved(edit tx, "delete from {access.editable_species(teacher)} where id = {id}")
 }
 
 fn delete_stage(teacher: Teacher, edit tx: Tx, id: Int) {
@@ -135,5 +134,14 @@ fn delete_stage(teacher: Teacher, edit tx: Tx, id: Int) {
     fail error.conflict("a species needs a life stage", code: "last_stage")
   }
 
-  tx.must_change("delete from {stages} where id = {id}")
+  delete_unobserved(edit tx, "delete from {stages} where id = {id}")
+}
+
+// The foreign keys refuse to delete a stage that an observation or a link names.
+fn delete_unobserved(edit tx: Tx, delete: sql.Statement) {
+  deleted = tx.try_execute(delete) catch error.Error { cause: :foreign_key(_), .. } {
+    fail error.conflict("it has been observed, so delete its observations first", code: "observed")
+  }
+
+  if deleted == 0 { fail error.not_found() }
 }

@@ -128,7 +128,7 @@ test "a name is used once, whatever its case" {
       class.teacher.put("/species/{newt.id}/name", named("frog")),
       class.teacher.put("/stages/{frog.stages[1]}/name", named("tadpole")),
     ] {
-      expect refused.status() == 409 and refused.text_at("code") == "name_taken"
+      expect is_refused(refused, "name_taken")
     }
 
     expect class.ann.get("/species").int_at("species.size") == 2
@@ -212,6 +212,10 @@ test "only a teacher decides on a link, and seeing it again doesn't undo that" {
   })
 }
 
+fn is_refused(reply: Reply, code: Str) -> Bool {
+  reply.status() == 409 and reply.text_at("code") == code
+}
+
 test "a link goes with its last observation, and an observed stage can't be deleted" {
   with_server(() => {
     class = add_class()
@@ -221,8 +225,8 @@ test "a link goes with its last observation, and an observed stage can't be dele
     expect class.ann.delete("/observations/{seen[0]}").status() == 403
 
     for at, id in seen {
-      expect class.teacher.delete("/species/{snail.id}").status() == 409
-      expect class.teacher.delete("/species/{algae.id}").status() == 409
+      expect is_refused(class.teacher.delete("/species/{snail.id}"), "observed")
+      expect is_refused(class.teacher.delete("/species/{algae.id}"), "observed")
       expect class.teacher.delete("/observations/{id}").status() == 204
       expect class.ann.get("/links").int_at("items.size") == 1 - at
     }
