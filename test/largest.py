@@ -1,0 +1,122 @@
+#!/usr/bin/env python3
+"""Fills a class to its limits through the built server, and calls each route that reads it all."""
+import http.client
+import json
+import os
+import secrets
+import subprocess
+import time
+
+STAGES, LINKS, PUPILS, OBSERVATIONS_EACH, EXPERIMENTS_EACH = 500, 10_000, 200, 2_000, 500
+ADMIN = secrets.token_hex(16)
+connection = http.client.HTTPConnection("127.0.0.1", int(os.environ["PORT"]), timeout=60)
+slowest = {}
+
+
+def call(token, method, path, body=None, status=200):
+    began = time.monotonic()
+    headers = {"authorization": f"Bearer {token}", "content-type": "application/json"}
+    connection.request(method, path, None if body is None else json.dumps(body), headers)
+    reply = connection.getresponse()
+    text = reply.read()
+    assert reply.status == status, (method, path, reply.status, text[:300])
+    route = method + " " + "/".join(p for p in path.split("?")[0].split("/") if not p.isdigit())
+    slowest[route] = max(slowest.get(route, 0), time.monotonic() - began)
+    return json.loads(text) if text else None
+
+
+def post(token, path, body):
+    return call(token, "POST", path, body, 201)
+
+
+def expect_quota(token, path, body):
+    assert call(token, "POST", path, body, 409)["code"] == "quota"
+
+
+def all_items(token, path):
+    page = call(token, "GET", path)
+    yield from page["items"]
+    while "next" in page:
+        page = call(token, "GET", f"{path}?after={page['next']}")
+        yield from page["items"]
+
+
+def wait_until_ready():
+    for _ in range(300):
+        try:
+            return call(ADMIN, "GET", "/classes")
+        except ConnectionError:
+            connection.close()
+            time.sleep(0.1)
+    raise TimeoutError("the server didn't start")
+
+
+def longest_name(number):
+    return f"{number:03}" + "\N{FROG FACE}" * 57
+
+
+def fill_and_read():
+    class_id = post(ADMIN, "/classes", {"name": "Year 5"})["id"]
+    teacher = post(ADMIN, f"/classes/{class_id}/teachers", {"name": "Ms Reed"})["token"]
+    pupils = [post(teacher, "/pupils", {"name": longest_name(n)})["token"] for n in range(PUPILS)]
+    expect_quota(teacher, "/pupils", {"name": "One more"})
+    assert len(call(teacher, "GET", "/people")["people"]) == PUPILS + 1
+
+    species = [post(pupils[0], "/species", {"name": longest_name(n)}) for n in range(STAGES)]
+    expect_quota(pupils[0], "/species", {"name": "One more"})
+    assert len(call(teacher, "GET", "/species")["species"]) == STAGES
+    stages = [one["stages"][0]["id"] for one in species]
+    call(teacher, "PUT", f"/stages/{stages[0]}/kind", {"kind": "producer"}, 204)
+
+    # Each stage eats the one below it, which makes the longest chains. The upper half also all eat
+    # one another, which makes one huge loop, and more chains than could ever be listed.
+    half = STAGES // 2
+    links = [(at, at - 1) for at in range(1, STAGES)]
+    links += [(a, b) for a in range(half, STAGES) for b in range(a + 1, STAGES) if b - a <= 45]
+    for at, (eater, food) in enumerate(links[: LINKS + 1]):
+        seen = {"season": "spring", "stage": stages[eater], "eating": stages[food]}
+        if at < LINKS:
+            post(pupils[at // OBSERVATIONS_EACH], "/observations", seen)
+        else:
+            expect_quota(teacher, "/observations", seen)
+
+    sighting = {"season": "spring", "stage": stages[0], "note": "\N{FROG FACE}" * 1000}
+    expect_quota(pupils[0], "/observations", sighting)
+    post(teacher, "/observations", sighting)
+    assert len(list(all_items(teacher, "/observations"))) == LINKS + 1
+    for link in list(all_items(teacher, "/links")):
+        call(teacher, "PUT", f"/links/{link['id']}/status", {"status": "approved"}, 204)
+
+    web = call(pupils[0], "GET", "/seasons/spring/web")["stages"]
+    assert sum(len(stage["foods"]) for stage in web) == LINKS
+    assert web[-1]["shortest_chain"] == stages
+
+    page = call(pupils[0], "GET", "/seasons/spring/chains")
+    assert [stage["id"] for stage in page["items"][0]] == stages
+
+    experiment = {"season": "spring", "species": species[0]["id"], "prediction": stages[1:]}
+    for _ in range(30):
+        outcome = post(pupils[0], "/experiments", experiment)["outcome"]
+    waves = [[stage["id"] for stage in wave["lost"]] for wave in outcome["waves"]]
+    assert waves == [[stage] for stage in stages[1:half]] + [stages[half:]]
+    assert [summary["right"] for summary in all_items(teacher, "/experiments")] == [STAGES - 1] * 30
+
+    post(pupils[-1], "/observations", {"season": "winter", "stage": stages[0]})
+    experiment = {"season": "winter", "species": species[0]["id"], "prediction": []}
+    for _ in range(EXPERIMENTS_EACH):
+        post(pupils[-1], "/experiments", experiment)
+    expect_quota(pupils[-1], "/experiments", experiment)
+
+
+with open("server.log", "w") as log:
+    environment = {**os.environ, "ADMIN_TOKEN": ADMIN}
+    server = subprocess.Popen([os.environ["PROGRAM"]], env=environment, stdout=log, stderr=log)
+    try:
+        wait_until_ready()
+        fill_and_read()
+    finally:
+        server.terminate()
+        server.wait()
+
+for route, seconds in slowest.items():
+    print(f"{seconds * 1000:5.0f} ms at most for {route}")
