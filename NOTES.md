@@ -14,3 +14,19 @@
 5. An experiment never alters the class's observations.
 6. Only a teacher approves a link or marks a basic food, and only approved links of that season feed anyone.
 7. No other class can see or change our work.
+
+## Other rules
+- A species that lists no life stages gets one, with its own name. Its last stage can't be deleted.
+- A name is one line of 1 to 60 characters, and a note has at most 1,000. No two species in a class, or stages in a species, have names that differ only in case or in the spaces around them.
+- The mark of a producer or a basic food is on a life stage, and holds in every season. A marked stage stays fed even if it also eats.
+- A stage is in a season's web if it was observed in that season, or is the food in one of its approved links. Sightings need no approval.
+- A link belongs to one season. Seeing it again adds to its count, and doesn't undo the teacher's decision. A stage may eat its own kind.
+- Only a teacher deletes. A link goes with its last observation, even if it was approved. A species or a stage can't be deleted while an observation names it.
+- A chain has no stage twice, and ends where nothing else eats its last stage. A basic food that nothing eats is a chain by itself.
+- A page of chains ends early once it has 1,000 stages. If its last chain has been broken since, asking for the next page gets 409 `web_changed`.
+- An experiment removes one species, with all of its stages, from one season's web. The species has to be in that web.
+- A prediction says which stages will be lost, and not in which wave. It may be empty, and a repeated stage counts once. It's refused if it has a stage that isn't in that web, or one of the removed species'. Guessing a stage that was already unfed is wrong.
+- An experiment is kept as it was run, names included, whatever happens to the web afterward.
+- Each person is in one class, so a teacher of two has two tokens. Nobody is deleted: to shut someone out, replace their token.
+- The admin sets up classes and teachers, and their own token opens no class's work.
+- A class has at most 200 pupils, 500 life stages and 10,000 links, and a person at most 2,000 observations and 500 experiments. One more gets 409 `quota`.

@@ -1,3 +1,78 @@
 # Pond Food Web
 
 A classroom service that builds a food web from pupils' pond observations, and shows which creatures would lose their food if one disappeared. It's an HTTP API on Postgres.
+
+Pupils record what they find in each season, and what they see it eating. A teacher approves those links, and marks the producers and other basic foods. A pupil then picks a species to remove and predicts who will go hungry, and the service answers with the waves of losses and marks the prediction. NOTES.md has the exact rules.
+
+## Running it
+Postgres 14 or later has to be installed.
+
+    export ADMIN_TOKEN=$(openssl rand -hex 16)
+    stet run        # serves http://127.0.0.1:8080, on a development database
+    stet release    # or builds out/, which uses the Postgres that DATABASE_URL names
+
+HOST and PORT say where it listens, and HOSTS lists the names that it answers to.
+
+## A first lesson
+On an empty database, in a shell that has the same ADMIN_TOKEN:
+
+    send() { curl -s -X "$2" "127.0.0.1:8080$3" -H "Authorization: Bearer $1" ${4:+--json} ${4:+"$4"}; echo; }
+    token() { sed 's/.*"token":"\([^"]*\)".*/\1/'; }
+
+    send $ADMIN_TOKEN POST /classes '{"name": "Year 5"}'
+    TEACHER=$(send $ADMIN_TOKEN POST /classes/1/teachers '{"name": "Ms Reed"}' | token)
+    ANN=$(send $TEACHER POST /pupils '{"name": "Ann"}' | token)
+
+    send $ANN POST /species '{"name": "Algae"}'                                 # stage 1
+    send $ANN POST /species '{"name": "Frog", "stages": ["tadpole", "adult"]}'  # stages 2 and 3
+    send $ANN POST /species '{"name": "Diving beetle"}'                         # stage 4
+    send $ANN POST /observations '{"season": "spring", "stage": 2, "eating": 1}'
+    send $ANN POST /observations '{"season": "spring", "stage": 4, "eating": 2}'
+
+    send $TEACHER PUT /stages/1/kind '{"kind": "producer"}'
+    send $TEACHER PUT /links/1/status '{"status": "approved"}'
+    send $TEACHER PUT /links/2/status '{"status": "approved"}'
+
+    send $ANN GET /seasons/spring/chains
+    send $ANN POST /experiments '{"season": "spring", "species": 1, "prediction": [2]}'
+
+The last reply's `outcome` has the tadpole in wave 1 and the beetle in wave 2. Its `prediction` has the tadpole as `right`, and the beetle as `missed`.
+
+## Routes
+Every route but `GET /healthz` takes a bearer token. A teacher's or a pupil's token also says which class it's about. "Class" below means any teacher or pupil.
+
+| Who | Route | Body or query |
+|-|-|-|
+| Admin | `GET`, `POST /classes` | `name` |
+| Admin | `GET`, `POST /classes/:class/teachers` | `name`. The reply has their token, which is shown once |
+| Admin | `POST /teachers/:id/token` | Replaces the token |
+| Teacher | `POST /pupils`, `POST /pupils/:id/token` | The same, for a pupil |
+| Class | `GET /people` | |
+| Class | `GET`, `POST /species` | `name`, and optionally `stages`, a list of names |
+| Class | `POST /species/:id/stages` | `name` |
+| Teacher | `PUT /species/:id/name`, `PUT /stages/:id/name` | `name` |
+| Teacher | `PUT /stages/:id/kind` | `kind`: `consumer`, `producer` or `basic_food` |
+| Class | `POST /observations` | `season`, `stage`, and optionally `eating` (a stage) and `note` |
+| Class | `GET /observations` | `?season=`, `?stage=` |
+| Class | `GET /links` | `?season=`, `?status=` |
+| Teacher | `PUT /links/:id/status` | `status`: `pending`, `approved` or `rejected` |
+| Class | `GET /seasons/:season/web` | Each stage, its foods, whether it's fed, and a shortest chain that feeds it |
+| Class | `GET /seasons/:season/chains` | Every whole chain, from its basic food upward |
+| Class | `POST /experiments` | `season`, `species`, and `prediction`, a list of the stages that will be lost |
+| Class | `GET /experiments`, `GET /experiments/:id` | A pupil sees their own, and a teacher everyone's |
+| Teacher | `DELETE /species/:id`, `/stages/:id`, `/observations/:id`, `/experiments/:id` | |
+
+A season is `spring`, `summer`, `autumn` or `winter`. A list of `items` is a page: if it has a `next`, pass that as `?after=`, and `?limit=` makes pages smaller. An error is `{"error": …}`, often with a `code` or a `field`. A write that's sent again with the same `Idempotency-Key` header isn't done twice, apart from replacing a token.
+
+## What's proved, and what's tested
+These are proved of the calculations, for every web, whenever they return an answer:
+- A stage counts as fed exactly when a chain of links leads from it to a basic food, through nothing that was removed. So a loop can't feed itself. The chain that's given as the reason is a real one.
+- Each stage that was fed, wasn't removed and now has no chain is in exactly one wave, once. Nothing else is in any wave.
+- A guess is right exactly when it's in a wave, and wrong otherwise. A loss is missed exactly when it wasn't guessed.
+
+The compiler checks that the experiments' code has no way to write species, stages, links or observations. It also makes every statement take its rows from src/access.stet, which narrows them to the caller's class.
+
+The rest is only tested:
+- Which wave each loss is in, that the shortest chain is the shortest, and that the list of chains is complete. Each is compared with a slow model on generated webs.
+- Reading a season's web from the database, picking out the removed species' stages, and putting names on the answers.
+- That experiments leave the records as they were, who may do what on each route, pupils writing at the same time, retries, and a class that's filled to its limits.
