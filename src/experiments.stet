@@ -69,10 +69,7 @@ fn read_prediction(pond: Pond, removed: [Int], ids: [Int]) -> List<Int> {
       "has a stage that isn't in that season's web",
     )
     if removed.has(at) {
-      fail error.with_field(
-        error.bad_request("the prediction has a stage of the removed species"),
-        "prediction",
-      )
+      fail error.with_field(error.bad_request("has a stage of the removed species"), "prediction")
     }
 
     guesses.push_unique(at)
