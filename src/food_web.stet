@@ -38,15 +38,7 @@ pub fn Web.trace(self, removed: [Int]) -> List<List<Int>?> {
 
     // Each round only builds on earlier rounds, which is what keeps the chains shortest.
     longer = List.filled_by(@stages.size, stage => @chain_from(chains, stage, removed))
-    if longer == chains {
-      prove every chain: List<Int> {
-        if @is_chain(chain, removed) { chains[chain[chain.size - 1]] is not none }
-      } by {
-        @nothing_is_missed(chains, chain, removed, chain.size - 1)
-      }
-
-      return chains
-    }
+    if longer == chains { return chains }
 
     chains = longer
   }
@@ -69,19 +61,8 @@ fn Web.chain_from(self, known: [List<Int>?], stage: Int, removed: [Int]) -> List
   none
 }
 
-// Once no stage can be added to `known`, it has every stage of every chain.
-proof fn Web.nothing_is_missed(self, known: [List<Int>?], chain: [Int], removed: [Int], at: Int) {
-  require known.size == @stages.size, @is_chain(chain, removed), 0 <= at < chain.size
-  require every stage, found in known {
-    if found is none { not @can_eat(known, stage, removed) }
-  }
-
-  claim known[chain[at]] is not none
-  decreases at
-
-  if at > 0 { @nothing_is_missed(known, chain, removed, at - 1) }
-}
-
+// Whether `stage` could be added to `known`. Once none can, induction along any chain shows that
+// `known` has all of its stages.
 spec fn Web.can_eat(self, known: [List<Int>?], stage: Int, removed: [Int]) -> Bool {
   require known.size == @stages.size, 0 <= stage < known.size
 

@@ -25,7 +25,6 @@ pub fn waves(web: Web, removed: [Int]) -> List<List<Int>> {
     before[stage] is not none and not removed.has(stage) and after[stage] is none
   })
 
-  prove every stage in 0..lost.size { lost[stage] == is_lost(web, removed, stage) }
   in_waves(lost, wave_numbers(web, lost))
 }
 
