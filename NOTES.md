@@ -14,6 +14,7 @@
 5. An experiment never alters the class's observations.
 6. Only a teacher approves a link or marks a basic food, and only approved links of that season feed anyone.
 7. No other class can see or change our work.
+8. Every link has an observation behind it, in its own season.
 
 ## Other rules
 - A species that lists no life stages gets one, with its own name. Its last stage can't be deleted.

@@ -1,5 +1,6 @@
 // The tables.
 import server/db
+import server/db_rules
 import server/idempotency_sql
 
 pub type Migrations {}
@@ -92,5 +93,26 @@ pub Migrations is db.Schema {
         create index experiment_by_author on experiment (class_id, author_id, id)
         """,
     ),
+    // Reading a season's web relies on this, to find each link's eater among the stages seen.
+    db_rules.always(
+      "link_was_observed",
+      "link",
+      """
+        exists (
+          select 1 from observation seen
+          where seen.class_id = link.class_id and seen.season = link.season
+            and seen.stage_id = link.eater_id and seen.food_id = link.food_id)
+        """,
+    ),
+    db_rules.always(
+      "species_has_a_stage",
+      "species",
+      """
+        exists (
+          select 1 from stage
+        where stage.class_id = species.class_id and stage.species_id = species.id)
+        """,
+    ),
+    db_rules.on_update("experiment_is_final", "experiment", "false"),
   ]
 }

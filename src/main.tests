@@ -491,6 +491,75 @@ test "an experiment is kept as it was run, for its author and the teacher" {
   })
 }
 
+// ## Rules about the saved data
+
+// Sends a statement straight to the database, as a faulty route might, and says what came of it.
+fn try_to_commit(statement: sql.Statement) -> Text {
+  with db.Pool = db.new_pool(), db.Db = test_db.of_scene() {
+    db.transaction(tx => tx.execute(statement)) catch e { return "{e}" }
+  }
+
+  "saved"
+}
+
+test "the database refuses a link that nobody observed" {
+  with_server(() => {
+    class = add_class()
+    (snail, algae) = (add_stage(class, "Snail"), add_stage(class, "Algae"))
+    for by in [class.ann, class.bo] { _ = see_eating(by, snail, algae) }
+
+    // None of these is an observation of the first link.
+    _ = see_eating(class.ann, snail, algae, "winter")
+    _ = see_eating(class.ann, snail, snail)
+    _ = see_eating(class.ann, algae, algae)
+    _ = see(class.ann, snail)
+
+    expect try_to_commit("delete from observation where id = 1") == "saved"
+    for refused in [
+      try_to_commit("delete from observation where id = 2"),
+      try_to_commit("update observation set food_id = null where id = 2"),
+      try_to_commit("""
+        insert into link (class_id, season, eater_id, food_id, status)
+        values ({class.id}, 'summer', {snail}, {algae}, 'approved')
+        """),
+    ] {
+      expect refused == "it broke the rule link_was_observed"
+    }
+  })
+}
+
+test "the database refuses a species with no stage, and a change to an experiment" {
+  with_server(() => {
+    class = add_class()
+    frog = add_species(class.ann, "Frog", ["tadpole", "adult"])
+    expect try_to_commit("delete from stage where id = {frog.stages[0]}") == "saved"
+    expect try_to_commit("delete from stage") == "it broke the rule species_has_a_stage"
+
+    _ = see(class.ann, frog.stages[1])
+    expect remove(class.ann, frog, []).status() == 201
+    expect try_to_commit("update experiment set season = 'winter'")
+      == "it broke the rule experiment_is_final"
+  })
+}
+
+test "a link that's seen again as its last observation is deleted still has an observation" {
+  with_server(() => {
+    class = add_class()
+    (snail, algae) = (add_stage(class, "Snail"), add_stage(class, "Algae"))
+    add_link(class, snail, algae)
+    statuses = simulate(only: [], () => tasks.map_index(3, at => match at {
+      0 => class.teacher.delete("/observations/1").status()
+      1 => see_eating(class.bo, snail, algae).status()
+      else => class.ann.get("/seasons/spring/web").status()
+    }))
+
+    expect statuses == [204, 201, 200]
+
+    links = class.ann.get("/links")
+    expect links.int_at("items.size") == 1 and links.int_at("items.0.observations") == 1
+  })
+}
+
 // ## Every route
 
 // The access test knows a row by its number alone. If tables share numbers, it can take one class's

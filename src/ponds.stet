@@ -18,7 +18,7 @@ pub data Pond { residents: List<Resident>, web: Web } where residents.size == we
 data Link is Row { eater_id: Int, food_id: Int }
 
 // A stage is in the pond if it was observed in that season, or an approved link has it as food.
-// Every link's eater was observed, since a link goes with its last observation.
+// Every link's eater was observed, by the database's rule link_was_observed.
 pub fn load(member: Member, edit tx: Tx, season: Season) -> Pond {
   approved = access.links(member).where("season = {season} and status = 'approved'")
   links = tx.all<Link>("select eater_id, food_id from {approved} order by food_id")
