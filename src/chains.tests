@@ -1,4 +1,4 @@
-import ./sample_webs { Sketch, all_paths, web_of }
+import ./sample_webs { Sketch, web_of, whole_chains }
 
 fn all_chains(web: Web) -> List<List<Int>> {
   var found = List<List<Int>>(), previous = List<Int>()
@@ -26,7 +26,5 @@ test "a list can go on from a chain that has since grown" {
 expect not is_start_of_chain(web_of(2, [0], [(1, 0), (0, 1)]), each([1], [0, 0], [0, 1, 0], [0, 2]))
 
 test "each path that can't be made longer is listed once, in order" (sketch: Sketch) {
-  paths = all_paths(sketch.web(), [])
-  extended = Set.of(paths.map(path => copy path[..path.size - 1]))
-  expect all_chains(sketch.web()) == paths.filter(path => not extended.has(path)).sorted()
+  expect all_chains(sketch.web()) == whole_chains(sketch.web())
 }

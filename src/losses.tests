@@ -1,4 +1,4 @@
-import ./sample_webs { Position, Sketch, all_paths, web_of }
+import ./sample_webs { Position, Sketch, slow_waves, web_of }
 
 test "losses climb a chain, one wave at a time" {
   expect waves(web_of(4, [0], [(1, 0), (2, 1), (3, 2)]), [0]) == [[1], [2], [3]]
@@ -21,39 +21,7 @@ test "a stage that never had a chain isn't lost, and doesn't put off another's l
   expect waves(web_of(4, [0], [(1, 0), (1, 2), (2, 3), (3, 2)]), [0]) == [[1]]
 }
 
-// ## A slow model, written from the rules in NOTES.md
-
-// The stages among `left` that `stage` depends on, directly or not.
-fn below(web: Web, left: [Int], stage: Int) -> List<Int> {
-  var found: List<Int> = [stage]
-  for _ in left {
-    found = left.filter(food => {
-      found.has(food) or found.any(eater => web.stages[eater].foods.has(food))
-    })
-  }
-
-  found
-}
-
-fn slow_waves(web: Web, removed: [Int]) -> List<List<Int>> {
-  (before, after) = (all_paths(web, []), all_paths(web, removed))
-  var left = List.filled_by(web.stages.size, stage => stage).filter(stage => {
-    before.any(path => path.has(stage))
-      and not after.any(path => path.has(stage))
-      and not removed.has(stage)
-  })
-
-  var found = List<List<Int>>()
-  while not left.is_empty() {
-    // These have nothing left to eat but what depends on them in turn.
-    wave =
-      left.filter(stage => below(web, left, stage).all(food => below(web, left, food).has(stage)))
-    left.retain(stage => not wave.has(stage))
-    found.push(wave)
-  }
-
-  found
-}
+// ## Against a slow model
 
 test "the waves match the model" (sketch: Sketch, gone: Position, also_gone: Position) {
   removed = [Int(gone), Int(also_gone)]

@@ -1,12 +1,14 @@
 // These tests run the real server beside an empty database, on a simulated network and clock.
 import json
 import keys { FakeKeys }
+import random { Rng }
 import sql
 import tasks
 import server/access_test { Customer }
 import server/db { Schema }
 import server/scenarios { Reply, TestClient, anonymous, as_user }
 import server/test_db
+import ./class_model { Records }
 
 with scenarios
 
@@ -488,6 +490,105 @@ test "an experiment is kept as it was run, for its author and the teacher" {
 
     expect class.ann.delete(path).status() == 403 and class.teacher.delete(path).status() == 204
     expect class.ann.get(path).status() == 404
+  })
+}
+
+// ## Generated lessons, against a model
+
+const lesson_seasons: List<Text> = ["spring", "spring", "spring", "winter"]
+
+fn pick<T: Copy + Owned>(edit rng: Rng, choices: [T]) -> T { copy choices[rng.below(choices.size)] }
+
+// Some stages are added after other species, so that a species' ids aren't next to one another.
+fn list_species(class: Class) -> Records {
+  var records = Records {}
+  for species_name in ["Algae", "Frog", "Snail", "Newt", "Beetle"] {
+    added = add_species(class.ann, species_name, ["young"])
+    label = class_model.Label { id: added.stages[0], species_name, name: "young" }
+    records.stages.push(class_model.Stage { label, species: added.id })
+  }
+
+  for young in copy records.stages[1..4] {
+    id = class.bo.post("/species/{young.species}/stages", named("adult")).int_at("id")
+    label = class_model.Label { ..young.label, id, name: "adult" }
+    records.stages.push(class_model.Stage { label, species: young.species })
+  }
+
+  records
+}
+
+fn mark_in_both(class: Class, edit records: Records, at: Int, kind: Str) {
+  expect mark(class.teacher, records.stages[at].label.id, kind) == 204
+  records.stages[at].kind = kind
+}
+
+fn review_in_both(class: Class, edit link: class_model.Link, status: Str) {
+  expect review(class.teacher, link.id, status) == 204
+  link.status = status
+}
+
+// Takes one random step, on the server and in the model. Most steps add an approved link, so that
+// the webs grow long chains and loops.
+fn take_step(class: Class, edit records: Records, edit rng: Rng) {
+  (season, stage) = (pick(edit rng, lesson_seasons), pick(edit rng, records.stages).label.id)
+  match rng.below(12) {
+    0 => {
+      id = see(class.bo, stage, season).int_at("id")
+      records.sightings.push(class_model.Sighting { id, season, stage, eating: none })
+    }
+    1 => {
+      kind = pick(edit rng, ["consumer", "consumer", "producer", "basic_food"])
+      mark_in_both(class, edit records, rng.below(records.stages.size), kind)
+    }
+    2 => if not records.links.is_empty() {
+      status = pick(edit rng, ["pending", "approved", "rejected"])
+      review_in_both(class, edit records.links[rng.below(records.links.size)], status)
+    }
+    3 => if not records.sightings.is_empty() {
+      gone = records.sightings.remove(rng.below(records.sightings.size))
+      expect class.teacher.delete("/observations/{gone.id}").status() == 204
+      records.links.retain(link => records.sightings.any(seen => seen.is_of(link)))
+    }
+    else => {
+      food = pick(edit rng, records.stages).label.id
+      id = see_eating(class.ann, stage, food, season).int_at("id")
+      seen = class_model.Sighting { id, season, stage, eating: food }
+      records.sightings.push(seen)
+      if records.links.any(link => seen.is_of(link)) { return }
+
+      link_id = class.teacher.get("/links").int_at("items.{records.links.size}.id")
+      var link = class_model.Link { id: link_id, season, eater: stage, food }
+      if rng.below(5) > 0 { review_in_both(class, edit link, "approved") }
+      records.links.push(link)
+    }
+  }
+}
+
+fn expect_replies(class: Class, records: Records, season_name: Str, edit rng: Rng) {
+  season = records.season(season_name)
+  season.expect_web(class.bo)
+  season.expect_chains(class.bo, limit: 1 + rng.below(9))
+  for young in records.stages[..5] {
+    prediction = List.filled_by(rng.below(4), _ => pick(edit rng, records.stages).label.id)
+    reply = remove(class.bo, Species { id: young.species, stages: [] }, prediction, season_name)
+    season.expect_outcome(reply, young.species, prediction)
+  }
+}
+
+test "webs, chains and experiments match a model of the class's records" (seed: u64) {
+  set_time_limit(10m)
+  with_distinct_ids(() => {
+    // Another class has a web of its own in the same season.
+    neighbor = add_class("Year 6")
+    add_link(neighbor, add_stage(neighbor, "Leech"), add_stage(neighbor, "Worm"))
+
+    class = add_class()
+    var rng = random.new(seed), records = list_species(class)
+    mark_in_both(class, edit records, 0, "producer")
+    for _ in 0..3 {
+      for _ in 0..14 { take_step(class, edit records, edit rng) }
+      for season in ["spring", "winter"] { expect_replies(class, records, season, edit rng) }
+    }
   })
 }
 

@@ -1,4 +1,4 @@
-// Webs for the tests of the rules.
+// Webs for the tests of the rules, and slow models that are written from NOTES.md.
 import ./food_web { Stage, Web }
 
 // Each link is an eater and its food.
@@ -39,4 +39,43 @@ pub fn all_paths(web: Web, removed: [Int]) -> List<List<Int>> {
   }
 
   paths
+}
+
+// The paths that can't be made longer, in dictionary order.
+pub fn whole_chains(web: Web) -> List<List<Int>> {
+  paths = all_paths(web, [])
+  extended = Set.of(paths.map(path => copy path[..path.size - 1]))
+  paths.filter(path => not extended.has(path)).sorted()
+}
+
+// The stages among `left` that `stage` depends on, directly or not.
+fn below(web: Web, left: [Int], stage: Int) -> List<Int> {
+  var found: List<Int> = [stage]
+  for _ in left {
+    found = left.filter(food => {
+      found.has(food) or found.any(eater => web.stages[eater].foods.has(food))
+    })
+  }
+
+  found
+}
+
+pub fn slow_waves(web: Web, removed: [Int]) -> List<List<Int>> {
+  (before, after) = (all_paths(web, []), all_paths(web, removed))
+  var left = List.filled_by(web.stages.size, stage => stage).filter(stage => {
+    before.any(path => path.has(stage))
+      and not after.any(path => path.has(stage))
+      and not removed.has(stage)
+  })
+
+  var found = List<List<Int>>()
+  while not left.is_empty() {
+    // These have nothing left to eat but what depends on them in turn.
+    wave =
+      left.filter(stage => below(web, left, stage).all(food => below(web, left, food).has(stage)))
+    left.retain(stage => not wave.has(stage))
+    found.push(wave)
+  }
+
+  found
 }
