@@ -51,9 +51,6 @@ fn show_web(member: Member, edit tx: Tx, season: Season) -> WebView {
 type PageSize = Int where 1 <= it <= 100
 data ChainPaging is http.Query { after: Text? = none, limit: PageSize = 100 }
 
-// A page of very long chains ends early, once it has this many stages.
-const stages_per_page = 1_000
-
 fn list_chains(
   member: Member,
   edit tx: Tx,
@@ -61,19 +58,13 @@ fn list_chains(
   paging: ChainPaging,
 ) -> Page<List<Label>> {
   pond = ponds.load(member, edit tx, season)
-  var previous = if paging.after is some(cursor) { read_cursor(pond, cursor) } else { List<Int>() }
-  var items = List<List<Label>>(), shown = 0
-  while chains.next_chain(pond.web, previous) is some(chain) {
-    if items.size == paging.limit or shown >= stages_per_page {
-      return Page { items, next: pond.ids(previous).map(id => "{id}").join("-") }
-    }
-
-    items.push(pond.labels(chain))
-    shown += chain.size
-    previous = chain
+  previous = if paging.after is some(cursor) { read_cursor(pond, cursor) } else { List<Int>() }
+  page = chains.page_after(pond.web, previous, paging.limit)
+  last = if page.has_more { page.chains.last() } else { none }
+  Page {
+    items: page.chains.map(chain => pond.labels(chain)),
+    next: last.map(chain => pond.ids(chain).map(id => "{id}").join("-")),
   }
-
-  Page { items, next: none }
 }
 
 // A cursor has the ids of the last chain that was shown, as in "3-12-7".
