@@ -32,15 +32,40 @@ pub fn Web.trace(self, removed: [Int]) -> List<List<Int>?> {
   claim every stage, found in result { (found is not none) == @is_fed(stage, removed) }
   claim @are_chains(result, removed)
 
+  // No chain is shorter than the one that's given for its last stage.
+  claim every other: List<Int> {
+    if @is_chain(other, removed) {
+      result[other[other.size - 1]] is some(chain) and chain.size <= other.size
+    }
+  }
+
+  // Nobody goes hungry beside something that they eat.
+  claim every stage, found in result {
+    if @can_eat(result, stage, removed) { found is not none }
+  }
+
   var chains = List<List<Int>?>.filled(@stages.size, none)
+  spec var rounds = 0
   loop {
     invariant chains.size == @stages.size and @are_chains(chains, removed)
+    invariant rounds >= 0 and @has_shortest(chains, removed, rounds)
+    invariant every found in chains {
+      if found is some(chain) { chain.size <= rounds }
+    }
 
     // Each round only builds on earlier rounds, which is what keeps the chains shortest.
     longer = List.filled_by(@stages.size, stage => @chain_from(chains, stage, removed))
-    if longer == chains { return chains }
+    if longer == chains {
+      prove every other: List<Int> {
+        if @is_chain(other, removed) { chains[other[other.size - 1]] is not none }
+      }
 
+      return chains
+    }
+
+    prove @has_shortest(longer, removed, rounds + 1)
     chains = longer
+    spec rounds += 1
   }
 }
 
@@ -50,6 +75,11 @@ fn Web.chain_from(self, known: [List<Int>?], stage: Int, removed: [Int]) -> List
   proved require @are_chains(known, removed)
   claim if result is none { not @can_eat(known, stage, removed) }
   claim if result is some(chain) { @is_chain(chain, removed) and chain[chain.size - 1] == stage }
+  claim if known[stage] is not none { result == known[stage] }
+  claim if known[stage] is none and result is some(chain) {
+    chain.size == 1
+      or any found in known { found is some(shorter) and chain.size == shorter.size + 1 }
+  }
 
   if known[stage] is some(chain) { return chain }
   if removed.has(stage) { return none }
@@ -63,9 +93,20 @@ fn Web.chain_from(self, known: [List<Int>?], stage: Int, removed: [Int]) -> List
 
 // Whether `stage` could be added to `known`. Once none can, induction along any chain shows that
 // `known` has all of its stages.
-spec fn Web.can_eat(self, known: [List<Int>?], stage: Int, removed: [Int]) -> Bool {
+pub spec fn Web.can_eat(self, known: [List<Int>?], stage: Int, removed: [Int]) -> Bool {
   require known.size == @stages.size, 0 <= stage < known.size
 
   not removed.has(stage)
     and (@stages[stage].is_basic or any food in @stages[stage].foods { known[food] is not none })
+}
+
+// Whether each chain of up to `size` stages is matched by one in `known` that's no longer.
+spec fn Web.has_shortest(self, known: [List<Int>?], removed: [Int], size: Int) -> Bool {
+  require known.size == @stages.size
+
+  every other: List<Int> {
+    every at in 0..min(other.size, size) {
+      if @is_chain(other, removed) { known[other[at]] is some(chain) and chain.size <= at + 1 }
+    }
+  }
 }
