@@ -13,7 +13,14 @@ pub data Label is Json, Row { id: Int, species_name: Text, name: Text }
 pub data Resident is Row { label: Label, species_id: Int, kind: Kind }
 
 // `residents` has the stage at each of the web's positions, in the order of their ids.
-pub data Pond { residents: List<Resident>, web: Web } where residents.size == web.stages.size
+pub data Pond { residents: List<Resident>, web: Web }
+  where residents.size == web.stages.size, are_in_order(residents)
+
+pub fn are_in_order(residents: [Resident]) -> Bool {
+  every at in 0..residents.size {
+    every earlier in 0..at { residents[earlier].label.id < residents[at].label.id }
+  }
+}
 
 data Link is Row { eater_id: Int, food_id: Int }
 
@@ -30,13 +37,46 @@ pub fn load(member: Member, edit tx: Tx, season: Season) -> Pond {
     order by stage.id
     """)
 
+  pond_of(residents, links)
+}
+
+fn pond_of(take residents: List<Resident>, links: [Link]) -> Pond {
+  require are_in_order(residents)
+  claim result.residents == residents
+  claim every at, resident in residents {
+    result.web.stages[at].is_basic == (resident.kind is :producer | :basic_food)
+  }
+
+  // The web has these links, the right way round, and no others.
+  claim every at, eater in residents {
+    every food_at, food in residents {
+      result.web.stages[at].foods.has(food_at)
+        == links.has(Link { eater_id: eater.label.id, food_id: food.label.id })
+    }
+  }
+
   var positions = Map<Int, Int>(), stages = List<food_web.Stage>()
   for at, resident in residents {
+    invariant stages.size == at
+    invariant every id, place in positions { 0 <= place < at and residents[place].label.id == id }
+    invariant every done, stage in stages {
+      stage.foods.is_empty() and stage.is_basic == residents[done].kind.is_basic
+    }
+
     positions[resident.label.id] = at
     stages.push(food_web.Stage { is_basic: resident.kind.is_basic, foods: [] })
   }
 
-  for link in links {
+  for done, link in links {
+    invariant stages.size == residents.size
+    invariant every at, stage in stages { stage.is_basic == residents[at].kind.is_basic }
+    invariant every at, eater in residents {
+      every food_at, food in residents {
+        stages[at].foods.has(food_at)
+          == links[..done].has(Link { eater_id: eater.label.id, food_id: food.label.id })
+      }
+    }
+
     eater = positions.get(link.eater_id) else panic("a link's eater has been observed")
     food = positions.get(link.food_id) else panic("an approved link's food is a resident")
     stages[eater].foods.push(food)
