@@ -10,9 +10,8 @@ import server/row
 import server/row_ids { Id }
 import server/verbs { Verbs }
 import ./access { Experiments, Member, Teacher }
-import ./losses
-import ./ponds { Label, Pond }
-import ./predictions
+import ./outcomes { Outcome }
+import ./ponds
 import ./quotas { Quota }
 import ./seasons { Season }
 
@@ -22,63 +21,6 @@ pub fn add_routes(edit router: http.Router<Text>) {
   router.query("GET /experiments/:id", show_experiment)
   router.change("DELETE /experiments/:id", delete_experiment)
 }
-
-// ## Running one
-
-data Wave { wave: Int, lost: List<Label> }
-data Comparison { right: List<Label>, wrong: List<Label>, missed: List<Label> }
-
-// This is saved with its names, so it still reads the same after the web has changed.
-data Outcome {
-  removed: List<Label>,
-  waves: List<Wave>,
-  already_unfed: List<Label>,
-  prediction: Comparison,
-}
-
-Outcome is Json { is_saved = true }
-
-fn run(pond: Pond, species: Int, predicted_ids: [Int]) -> Outcome {
-  positions = List.filled_by(pond.residents.size, at => at)
-  removed = positions.filter(at => pond.residents[at].species_id == species)
-  _ = error.check_field("species", removed.first(), "hasn't been seen in that season")
-  guesses = read_prediction(pond, removed, predicted_ids)
-
-  waves = losses.waves(pond.web, removed)
-  compared = predictions.compare(guesses, waves)
-  before = pond.web.trace([])
-  Outcome {
-    removed: pond.labels(removed),
-    waves: List.filled_by(waves.size, at => Wave { wave: at + 1, lost: pond.labels(waves[at]) }),
-    already_unfed: pond.labels(positions.filter(at => before[at] is none and not removed.has(at))),
-    prediction: Comparison {
-      right: pond.labels(compared.right),
-      wrong: pond.labels(compared.wrong),
-      missed: pond.labels(compared.missed),
-    },
-  }
-}
-
-// Returns the positions of the stages that were named, each once.
-fn read_prediction(pond: Pond, removed: [Int], ids: [Int]) -> List<Int> {
-  var guesses = List<Int>()
-  for id in ids {
-    at = error.check_field(
-      "prediction",
-      pond.position_of(id),
-      "has a stage that isn't in that season's web",
-    )
-    if removed.has(at) {
-      fail error.with_field(error.bad_request("has a stage of the removed species"), "prediction")
-    }
-
-    guesses.push_unique(at)
-  }
-
-  guesses
-}
-
-// ## Keeping them
 
 // The prediction has to be sent, even if it's that nothing will be lost.
 data NewExperiment is Json { season: Season, species: Int, prediction: List<Int> }
@@ -99,7 +41,7 @@ const experiment_columns: Sql = "id, author_id as author, season, run_at, outcom
 fn add_experiment(member: Member, edit tx: Tx, new: NewExperiment) -> Created<Experiment> {
   own = access.own_experiments(member)
   Quota.experiments.check(edit tx, "select count(*) from {own}")
-  outcome = run(ponds.load(member, edit tx, new.season), new.species, new.prediction)
+  outcome = outcomes.run(ponds.load(member, edit tx, new.season), new.species, new.prediction)
   Created(row.required(tx.execute_one<Experiment>("""
     insert into {own} (season, outcome) values ({new.season}, {json.AsText(outcome)})
     returning {experiment_columns}
