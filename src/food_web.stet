@@ -110,3 +110,13 @@ spec fn Web.has_shortest(self, known: [List<Int>?], removed: [Int], size: Int) -
     }
   }
 }
+
+// Removing stages never feeds anyone.
+pub proof fn Web.was_fed_before(self, stage: Int, removed: [Int]) {
+  require @is_fed(stage, removed)
+  claim @is_fed(stage, []) and not removed.has(stage)
+
+  prove every chain: List<Int> {
+    if @is_chain(chain, removed) { @is_chain(chain, []) }
+  }
+}

@@ -1,7 +1,8 @@
 // Runs one experiment on a season's web, and puts names on the answer.
 import error
 import json { Json }
-import ./losses
+import ./food_web { Web }
+import ./losses { is_lost }
 import ./ponds { Label, Pond }
 import ./predictions
 
@@ -18,19 +19,92 @@ pub data Outcome {
 
 pub Outcome is Json { is_saved = true }
 
+pub spec fn Outcome.is_in_a_wave(self, label: Label) -> Bool {
+  any wave in @waves { wave.lost.has(label) }
+}
+
+// Whether the stage with this id is in the pond, and isn't of the species that's removed.
+pub spec fn may_guess(pond: Pond, species: Int, id: Int) -> Bool {
+  any resident in pond.residents { resident.label.id == id and resident.species_id != species }
+}
+
+pub spec fn is_just_one(a: Bool, b: Bool, c: Bool, d: Bool) -> Bool {
+  if a or b { a != b and not c and not d } else { c != d }
+}
+
 pub fn run(pond: Pond, species: Int, predicted_ids: [Int]) -> Outcome {
-  positions = List.filled_by(pond.residents.size, at => at)
-  removed = positions.filter(at => pond.residents[at].species_id == species)
+  claim succeeds
+    == (pond.residents.any(resident => resident.species_id == species)
+      and every id in predicted_ids { may_guess(pond, species, id) })
+
+  claim if succeeds {
+    every at, resident in pond.residents {
+      result.removed.has(resident.label) == (resident.species_id == species)
+        and result.is_in_a_wave(resident.label) == is_lost(pond.web, pond.stages_of(species), at)
+        and result.already_unfed.has(resident.label)
+          == (resident.species_id != species and not pond.web.is_fed(at, []))
+    }
+  }
+
+  // Each stage is just one of removed, lost, already unfed or still fed.
+  claim if succeeds {
+    every at, resident in pond.residents {
+      is_just_one(
+        result.removed.has(resident.label),
+        result.is_in_a_wave(resident.label),
+        result.already_unfed.has(resident.label),
+        pond.web.is_fed(at, pond.stages_of(species)),
+      )
+    }
+  }
+
+  // The waves are shown in their order, and are numbered from 1.
+  claim if succeeds {
+    waves = losses.waves(pond.web, pond.stages_of(species))
+    result.waves.size == waves.size and every at, shown in result.waves {
+      shown.wave == at + 1 and shown.lost == pond.labels(waves[at])
+    }
+  }
+
+  claim if succeeds {
+    every resident in pond.residents {
+      (is_guessed, has_fallen) =
+        (predicted_ids.has(resident.label.id), result.is_in_a_wave(resident.label))
+      result.prediction.right.has(resident.label) == (is_guessed and has_fallen)
+        and result.prediction.wrong.has(resident.label) == (is_guessed and not has_fallen)
+        and result.prediction.missed.has(resident.label) == (has_fallen and not is_guessed)
+    }
+  }
+
+  // No list has a stranger, or a stage twice.
+  claim if succeeds {
+    pond.names_once(result.removed)
+      and pond.names_once(result.already_unfed)
+      and (every wave in result.waves { pond.names_once(wave.lost) })
+      and pond.names_once(result.prediction.right)
+      and pond.names_once(result.prediction.wrong)
+      and pond.names_once(result.prediction.missed)
+  }
+
+  removed = pond.stages_of(species)
   _ = error.check_field("species", removed.first(), "hasn't been seen in that season")
   guesses = read_prediction(pond, removed, predicted_ids)
 
   waves = losses.waves(pond.web, removed)
   compared = predictions.compare(guesses, waves)
-  before = pond.web.trace([])
+  unfed = already_unfed(pond.web, removed)
+  prove every at in 0..pond.residents.size {
+    if pond.web.is_fed(at, removed) { pond.web.is_fed(at, []) and not removed.has(at) }
+  } by {
+    if pond.web.is_fed(at, removed) { pond.web.was_fed_before(at, removed) }
+  }
+
+  prove every wave in waves { wave.all_distinct(stage => stage) }
+
   Outcome {
     removed: pond.labels(removed),
     waves: List.filled_by(waves.size, at => Wave { wave: at + 1, lost: pond.labels(waves[at]) }),
-    already_unfed: pond.labels(positions.filter(at => before[at] is none and not removed.has(at))),
+    already_unfed: pond.labels(unfed),
     prediction: Comparison {
       right: pond.labels(compared.right),
       wrong: pond.labels(compared.wrong),
@@ -39,10 +113,43 @@ pub fn run(pond: Pond, species: Int, predicted_ids: [Int]) -> Outcome {
   }
 }
 
+fn already_unfed(web: Web, removed: [Int]) -> List<Int> {
+  claim result.all_distinct(stage => stage)
+  claim every stage: Int {
+    result.has(stage)
+      == (0 <= stage < web.stages.size and not removed.has(stage) and not web.is_fed(stage, []))
+  }
+
+  var unfed = List<Int>()
+  for stage, chain in web.trace([]) {
+    if chain is none and not removed.has(stage) { unfed.push(stage) }
+  }
+
+  unfed
+}
+
 // Returns the positions of the stages that were named, each once.
 fn read_prediction(pond: Pond, removed: [Int], ids: [Int]) -> List<Int> {
+  claim succeeds == every id in ids { pond.position_of(id) is some(at) and not removed.has(at) }
+  claim if succeeds { result.all_distinct(stage => stage) }
+  claim if succeeds {
+    every at: Int {
+      result.has(at) == (0 <= at < pond.residents.size and ids.has(pond.residents[at].label.id))
+    }
+  }
+
   var guesses = List<Int>()
-  for id in ids {
+  for done, id in ids {
+    invariant guesses.all_distinct(stage => stage)
+    invariant every at: Int {
+      guesses.has(at)
+        == (0 <= at < pond.residents.size and ids[..done].has(pond.residents[at].label.id))
+    }
+
+    invariant every earlier in ids[..done] {
+      pond.position_of(earlier) is some(at) and not removed.has(at)
+    }
+
     at = error.check_field(
       "prediction",
       pond.position_of(id),

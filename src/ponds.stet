@@ -89,10 +89,43 @@ pub fn Pond.ids(self, positions: [Int]) -> List<Int> {
   positions.map(at => @residents[at].label.id)
 }
 
+// Whether each of `labels` is a resident's, and none is there twice.
+pub spec fn Pond.names_once(self, labels: [Label]) -> Bool {
+  labels.all_distinct(label => label.id) and every label in labels {
+    any resident in @residents { resident.label == label }
+  }
+}
+
 pub fn Pond.labels(self, positions: [Int]) -> List<Label> {
+  claim result.size == positions.size
+  claim every index, at in positions {
+    0 <= at < @residents.size and result[index] == @residents[at].label
+  }
+
+  claim every at, resident in @residents { result.has(resident.label) == positions.has(at) }
+  claim if positions.all_distinct(stage => stage) { @names_once(result) }
+
   positions.map(at => copy @residents[at].label)
 }
 
 pub fn Pond.position_of(self, id: Int) -> Int? {
+  claim if result is some(at) { 0 <= at < @residents.size }
+  claim every at, resident in @residents { (result == some(at)) == (resident.label.id == id) }
+
   @residents.find_where(resident => resident.label.id == id)
+}
+
+// Returns the positions of all of a species' stages.
+pub fn Pond.stages_of(self, species: Int) -> List<Int> {
+  claim result.all_distinct(stage => stage)
+  claim every at: Int {
+    result.has(at) == (0 <= at < @residents.size and @residents[at].species_id == species)
+  }
+
+  var stages = List<Int>()
+  for at, resident in @residents {
+    if resident.species_id == species { stages.push(at) }
+  }
+
+  stages
 }

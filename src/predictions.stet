@@ -1,5 +1,5 @@
 // Compares a pupil's prediction with what was lost.
-import ./losses { is_listed }
+import ./losses { has_no_repeats, is_listed }
 
 pub data Comparison { right: List<Int>, wrong: List<Int>, missed: List<Int> }
 
@@ -18,6 +18,11 @@ pub fn compare(prediction: [Int], waves: [List<Int>]) -> Comparison {
 
   // No guess is dropped, or counted twice.
   claim result.right.size + result.wrong.size == prediction.size
+  claim if prediction.all_distinct(stage => stage) {
+    result.right.all_distinct(stage => stage) and result.wrong.all_distinct(stage => stage)
+  }
+
+  claim if has_no_repeats(waves) { result.missed.all_distinct(stage => stage) }
 
   lost = flatten(waves)
   Comparison {
@@ -29,6 +34,7 @@ pub fn compare(prediction: [Int], waves: [List<Int>]) -> Comparison {
 
 fn flatten(waves: [List<Int>]) -> List<Int> {
   claim every stage: Int { result.has(stage) == is_listed(waves, stage) }
+  claim if has_no_repeats(waves) { result.all_distinct(stage => stage) }
 
   var stages = List<Int>()
   for wave in waves { stages.extend(wave) }
