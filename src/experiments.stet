@@ -39,6 +39,15 @@ Experiment is row_ids.Searchable { skip outcome }
 const experiment_columns: Sql = "id, author_id as author, season, run_at, outcome"
 
 fn add_experiment(member: Member, edit tx: Tx, new: NewExperiment) -> Created<Experiment> {
+  // It's the experiment that was asked for, on that season's web.
+  claim before ponds.load(_, _, season) { season == new.season }
+  claim before outcomes.run(pond, species, prediction) {
+    species == new.species
+      and prediction == new.prediction
+      and last ponds.load(_, _, _) returned loaded
+      and loaded == pond
+  }
+
   own = access.own_experiments(member)
   Quota.experiments.check(edit tx, "select count(*) from {own}")
   outcome = outcomes.run(ponds.load(member, edit tx, new.season), new.species, new.prediction)

@@ -86,6 +86,11 @@ fn pond_of(take residents: List<Resident>, links: [Link]) -> Pond {
 }
 
 pub fn Pond.ids(self, positions: [Int]) -> List<Int> {
+  claim result.size == positions.size
+  claim every index, at in positions {
+    0 <= at < @residents.size and result[index] == @residents[at].label.id
+  }
+
   positions.map(at => @residents[at].label.id)
 }
 
@@ -96,12 +101,14 @@ pub spec fn Pond.names_once(self, labels: [Label]) -> Bool {
   }
 }
 
-pub fn Pond.labels(self, positions: [Int]) -> List<Label> {
-  claim result.size == positions.size
-  claim every index, at in positions {
-    0 <= at < @residents.size and result[index] == @residents[at].label
+pub spec fn Pond.are_names_of(self, labels: [Label], positions: [Int]) -> Bool {
+  labels.size == positions.size and every index, at in positions {
+    0 <= at < @residents.size and labels[index] == @residents[at].label
   }
+}
 
+pub fn Pond.labels(self, positions: [Int]) -> List<Label> {
+  claim @are_names_of(result, positions)
   claim every at, resident in @residents { result.has(resident.label) == positions.has(at) }
   claim if positions.all_distinct(stage => stage) { @names_once(result) }
 

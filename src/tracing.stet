@@ -29,23 +29,37 @@ data StageView is Json {
 data WebView is Json { season: Season, stages: List<StageView> }
 
 fn show_web(member: Member, edit tx: Tx, season: Season) -> WebView {
-  pond = ponds.load(member, edit tx, season)
-  var stages = List<StageView>()
-  for at, found in pond.web.trace([]) {
+  claim before ponds.load(_, _, loaded) { loaded == season }
+  claim if succeeds {
+    last ponds.load(_, _, _) returned pond and result.stages == stage_views(pond)
+  }
+
+  WebView { season, stages: stage_views(ponds.load(member, edit tx, season)) }
+}
+
+fn stage_views(pond: Pond) -> List<StageView> {
+  claim result.size == pond.residents.size
+  claim every at, shown in result {
+    shown.id == pond.residents[at].label.id
+      and shown.foods == pond.ids(pond.web.stages[at].foods)
+      and shown.is_fed == pond.web.is_fed(at, [])
+      and shown.shortest_chain == pond.web.trace([])[at].map(chain => pond.ids(chain))
+  }
+
+  shortest = pond.web.trace([])
+  List.filled_by(pond.residents.size, at => {
     resident = pond.residents[at]
-    stages.push(StageView {
+    StageView {
       id: resident.label.id,
       species: resident.species_id,
       species_name: resident.label.species_name,
       name: resident.label.name,
       kind: resident.kind,
       foods: pond.ids(pond.web.stages[at].foods),
-      is_fed: found is not none,
-      shortest_chain: found.map(chain => pond.ids(chain)),
-    })
-  }
-
-  WebView { season, stages }
+      is_fed: shortest[at] is not none,
+      shortest_chain: shortest[at].map(chain => pond.ids(chain)),
+    }
+  })
 }
 
 type PageSize = Int where 1 <= it <= 100
@@ -57,14 +71,25 @@ fn list_chains(
   season: Season,
   paging: ChainPaging,
 ) -> Page<List<Label>> {
+  claim before ponds.load(_, _, loaded) { loaded == season }
+  claim if succeeds {
+    last ponds.load(_, _, _) returned pond and every shown in result.items {
+      any chain: List<Int> {
+        chains.is_whole(pond.web, chain) and pond.are_names_of(shown, chain)
+      }
+    }
+  }
+
   pond = ponds.load(member, edit tx, season)
   previous = if paging.after is some(cursor) { read_cursor(pond, cursor) } else { List<Int>() }
   page = chains.page_after(pond.web, previous, paging.limit)
   last = if page.has_more { page.chains.last() } else { none }
-  Page {
-    items: page.chains.map(chain => pond.labels(chain)),
-    next: last.map(chain => pond.ids(chain).map(id => "{id}").join("-")),
+  items = page.chains.map(chain => pond.labels(chain))
+  prove every at, shown in items {
+    chains.is_whole(pond.web, page.chains[at]) and pond.are_names_of(shown, page.chains[at])
   }
+
+  Page { items, next: last.map(chain => pond.ids(chain).map(id => "{id}").join("-")) }
 }
 
 // A cursor has the ids of the last chain that was shown, as in "3-12-7".
