@@ -8,6 +8,7 @@ import server/access_test { Customer }
 import server/db { Schema }
 import server/scenarios { Reply, TestClient, anonymous, as_user }
 import server/test_db
+import server/two_worlds
 import ./class_model { Records }
 
 with scenarios
@@ -711,6 +712,63 @@ fn set_up_class(name: Str) -> Customer {
 test "each route keeps classes apart, and a pupil can't do a teacher's job" {
   set_time_limit(10m)
   access_test.run(with_distinct_ids, set_up_class, read_rows: test_db.rows)
+}
+
+// ## What's private
+
+// A snail that eats algae, which is a producer.
+fn stock_small_pond(class: Class) -> (Species, Species) {
+  (algae, snail) = (add_species(class.ann, "Algae"), add_species(class.ann, "Snail"))
+  _ = mark(class.teacher, algae.stages[0], "producer")
+  add_link(class, snail.stages[0], algae.stages[0])
+  (algae, snail)
+}
+
+// Ids are counted across the whole service, so a gap in them shows that a row was added somewhere.
+// In these two tests, both worlds therefore add the same number of rows.
+test "nothing that a classmate is sent depends on what's in my experiment" {
+  set_time_limit(10m)
+  two_worlds.run(with_distinct_ids, worlds => {
+    class = add_class()
+    (algae, snail) = stock_small_pond(class)
+    _ = remove(class.bo, snail, [])
+    _ = worlds.secretly_either(
+      owner: class.ann,
+      outsiders: [class.bo, anonymous()],
+      () => remove(class.ann, algae, snail.stages),
+      () => remove(class.ann, snail, []),
+    )
+  })
+}
+
+fn record_a_find(class: Class, name: Str, season: Str, status: Str) -> Reply {
+  (algae, find) = (add_species(class.ann, "Algae"), add_species(class.ann, name))
+  _ = mark(
+    class.teacher,
+    algae.stages[0],
+    if status == "approved" { "producer" } else { "consumer" },
+  )
+  _ = see_eating(class.ann, find.stages[0], algae.stages[0], season)
+  _ = review(class.teacher, class.teacher.get("/links").int_at("items.0.id"), status)
+  remove(class.ann, find, [], season)
+}
+
+test "nothing that another class or the admin is sent depends on what's in our work" {
+  set_time_limit(10m)
+  two_worlds.run(with_distinct_ids, worlds => {
+    (ours, theirs) = (add_class(), add_class("Year 6"))
+    _ = remove(theirs.ann, stock_small_pond(theirs).0, [])
+    _ = worlds.secretly_either(
+      owner: ours.teacher,
+      outsiders: [theirs.teacher, theirs.ann, admin(), anonymous()],
+      () => record_a_find(ours, "Newt", "spring", "approved"),
+      () => record_a_find(ours, "Leech", "winter", "rejected"),
+    )
+
+    // A name that we've taken is still free for them.
+    expect theirs.ann.post("/species", named("Newt")).status() == 201
+    worlds.also_get(["/seasons/spring/web", "/seasons/spring/chains", "/seasons/winter/web"])
+  })
 }
 
 // ## Quotas
