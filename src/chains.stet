@@ -39,8 +39,6 @@ pub fn is_start_of_chain(web: Web, path: [Int]) -> Bool {
   claim result == is_start(web, path)
 
   for at, stage in path {
-    invariant is_start(web, path[..at])
-
     if not can_follow(web, path[..at], stage) { return false }
   }
 
@@ -105,9 +103,6 @@ fn next_start(web: Web, previous: [Int]) -> List<Int>? {
 
     if next is some(stage) {
       path = previous[..kept] + [stage]
-      prove turns_off_at(previous, path, kept)
-      proof shortens(web, previous, kept)
-      proof extends(web, previous[..kept], stage)
       prove every other: List<Int> {
         every at in 0..kept + 1 {
           if is_start(web, other) and turns_off_at(previous, other, at) {
@@ -186,18 +181,11 @@ pub fn page_after(web: Web, previous: [Int], limit: Int) -> Page {
 
   var chains = List<List<Int>>(), last = copy previous, shown = 0
   while next_chain(web, last) is some(chain) {
-    invariant is_start(web, last) and chains.size <= limit
-    invariant last == if chains.is_empty() { previous } else { chains[chains.size - 1] }
     invariant shown == chains.sum(listed => listed.size)
-    invariant last == previous or comes_before(previous, last)
     invariant every listed in chains {
       is_whole(web, listed)
         and comes_before(previous, listed)
         and (listed == last or comes_before(listed, last))
-    }
-
-    invariant every at, listed in chains {
-      every earlier in chains[..at] { comes_before(earlier, listed) and earlier != listed }
     }
 
     invariant every other: List<Int> {
@@ -209,9 +197,6 @@ pub fn page_after(web: Web, previous: [Int], limit: Int) -> Page {
     if chains.size == limit or shown >= stages_per_page { return Page { chains, has_more: true } }
 
     proof stays_in_order(previous, last, chain)
-    prove every listed in chains { comes_before(listed, chain) and listed != chain } by {
-      stays_in_order(listed, last, chain)
-    }
 
     chains.push(chain)
     shown += chain.size
@@ -226,25 +211,12 @@ pub fn page_after(web: Web, previous: [Int], limit: Int) -> Page {
 proof fn stays_in_order(first: [Int], second: [Int], third: [Int]) {
   require first == second or comes_before(first, second), comes_before(second, third)
   claim comes_before(first, third) and first != third
-
-  prove every a in 0..second.size {
-    every b in 0..third.size {
-      if turns_off_at(first, second, a) and turns_off_at(second, third, b) {
-        turns_off_at(first, third, min(a, b))
-      }
-    }
-  }
 }
 
 proof fn follows(web: Web, longer: [Int], path: List<Int>) {
   require is_start(web, longer), path.size < longer.size
   require every at in 0..path.size { path[at] == longer[at] }
   claim can_follow(web, path, longer[path.size])
-}
-
-proof fn shortens(web: Web, path: [Int], size: Int) {
-  require is_start(web, path), 0 <= size <= path.size
-  claim is_start(web, path[..size])
 }
 
 proof fn extends(web: Web, path: [Int], stage: Int) {

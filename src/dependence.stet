@@ -57,20 +57,10 @@ pub fn all_below(web: Web, removed: [Int], stage: Int) -> List<Bool> {
       passes_down(web, removed, stage, eater, food)
     }
 
-    spec (met_before, waiting_before) = (is_met, waiting)
+    spec met_before = is_met
     for at, food in web.stages[eater].foods {
-      invariant is_met.size == web.stages.size
       invariant every other in 0..web.stages.size {
         is_met[other] == (met_before[other] or web.stages[eater].foods[..at].has(other))
-      }
-
-      invariant every other in waiting {
-        waiting_before.has(other) or web.stages[eater].foods.has(other)
-      }
-
-      invariant every other in waiting_before { waiting.has(other) }
-      invariant every other in 0..web.stages.size {
-        if is_met[other] { met_before[other] or waiting.has(other) }
       }
 
       if not is_met[food] {

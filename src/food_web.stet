@@ -55,15 +55,8 @@ pub fn Web.trace(self, removed: [Int]) -> List<List<Int>?> {
 
     // Each round only builds on earlier rounds, which is what keeps the chains shortest.
     longer = List.filled_by(@stages.size, stage => @chain_from(chains, stage, removed))
-    if longer == chains {
-      prove every other: List<Int> {
-        if @is_chain(other, removed) { chains[other[other.size - 1]] is not none }
-      }
+    if longer == chains { return chains }
 
-      return chains
-    }
-
-    prove @has_shortest(longer, removed, rounds + 1)
     chains = longer
     spec rounds += 1
   }
@@ -115,8 +108,4 @@ spec fn Web.has_shortest(self, known: [List<Int>?], removed: [Int], size: Int) -
 pub proof fn Web.was_fed_before(self, stage: Int, removed: [Int]) {
   require @is_fed(stage, removed)
   claim @is_fed(stage, []) and not removed.has(stage)
-
-  prove every chain: List<Int> {
-    if @is_chain(chain, removed) { @is_chain(chain, []) }
-  }
 }

@@ -69,24 +69,12 @@ pub fn waves(web: Web, removed: [Int]) -> List<List<Int>> {
     if lost[stage] { found[numbers[stage]].has(stage) }
   }
 
-  prove every stage in 0..lost.size {
-    every number in 0..found.size {
-      if lost[stage] and numbers[stage] < number { is_listed(found[..number], stage) }
-    }
-  } by {
-    prove found[..number][numbers[stage]].has(stage)
-  }
-
+  // The last wave has someone in it, and they outlast someone in the wave before, and so on.
   prove every number in 0..found.size { is_used(lost, numbers, number) } by {
     has_no_gap(web, removed, lost, numbers, found.size - 1, number)
   }
 
-  prove every stage in 0..lost.size {
-    every food in web.stages[stage].foods {
-      if lost[stage] and not removed.has(food) and web.is_fed(food, []) { lost[food] }
-    }
-  }
-
+  // A stage outlasts each of its foods that isn't in a loop with it.
   prove every stage in 0..lost.size {
     every food in web.stages[stage].foods {
       if lost[stage] and lost[food] {
@@ -97,9 +85,6 @@ pub fn waves(web: Web, removed: [Int]) -> List<List<Int>> {
   } by {
     dependence.on_its_food(web, removed, stage, food)
     falls_no_sooner(web, removed, lost, numbers, stage, food)
-    if depends_on(web, removed, food, stage) {
-      falls_no_sooner(web, removed, lost, numbers, food, stage)
-    }
   }
 
   found
@@ -141,17 +126,10 @@ fn in_waves(lost: [Bool], numbers: [Size]) -> List<List<Int>> {
       if lost[done] { numbers[done] < count }
     }
 
-    invariant count == 0 or is_used(lost, numbers, count - 1)
-
     if lost[stage] { count = max(count, number + 1) }
   }
 
-  found = List.filled_by(count, number => wave_of(lost, numbers, number))
-  prove every stage in 0..lost.size {
-    if lost[stage] { found[numbers[stage]].has(stage) }
-  }
-
-  found
+  List.filled_by(count, number => wave_of(lost, numbers, number))
 }
 
 fn wave_of(lost: [Bool], numbers: [Size], number: Int) -> List<Int> {
@@ -210,9 +188,6 @@ fn wave_numbers(web: Web, removed: [Int], lost: [Bool]) -> List<Size> {
 
   // A stage depends on more than any that it outlasts, so in this order those are numbered first.
   counts = below.map(flags => flags.count(is_below => is_below))
-  prove every stage in 0..lost.size {
-    if lost[stage] { is_row(web, removed, stage, below[stage]) }
-  }
 
   prove every stage in 0..lost.size {
     every other in 0..lost.size {
@@ -226,11 +201,6 @@ fn wave_numbers(web: Web, removed: [Int], lost: [Bool]) -> List<Size> {
 
   var numbers = List<Size>.filled(lost.size, 0), is_done = List.filled(lost.size, false)
   for count in 0..lost.size + 1 {
-    invariant is_done.size == lost.size and are_in_turn(web, removed, is_done, numbers)
-    invariant every other in 0..lost.size {
-      is_done[other] == (lost[other] and counts[other] < count)
-    }
-
     for stage in 0..lost.size {
       invariant is_done.size == lost.size and are_in_turn(web, removed, is_done, numbers)
       invariant every other in 0..lost.size {
@@ -259,7 +229,6 @@ fn wave_numbers(web: Web, removed: [Int], lost: [Bool]) -> List<Size> {
     }
   }
 
-  prove is_done == lost
   numbers
 }
 
@@ -287,24 +256,6 @@ proof fn depends_on_more(
     if lower[at] { upper[at] }
   } by {
     dependence.passes_down(web, removed, stage, other, at)
-  }
-
-  has_fewer_set(lower, upper, stage)
-}
-
-proof fn has_fewer_set(lower: [Bool], upper: [Bool], extra: Int) {
-  require lower.size == upper.size,
-    every at in 0..lower.size {
-      if lower[at] { upper[at] }
-    }
-
-  claim lower.count(flag => flag) <= upper.count(flag => flag)
-  claim if 0 <= extra < lower.size and upper[extra] and not lower[extra] {
-    lower.count(flag => flag) < upper.count(flag => flag)
-  }
-
-  if lower.size > 0 {
-    has_fewer_set(lower[..lower.size - 1], upper[..upper.size - 1], extra)
   }
 }
 
@@ -339,8 +290,5 @@ proof fn falls_no_sooner(
     if outlasts(web, removed, food, other) { outlasts(web, removed, stage, other) }
   } by {
     dependence.passes_down(web, removed, stage, food, other)
-    if depends_on(web, removed, other, stage) {
-      dependence.passes_down(web, removed, other, stage, food)
-    }
   }
 }

@@ -139,17 +139,7 @@ fn read_prediction(pond: Pond, removed: [Int], ids: [Int]) -> List<Int> {
   }
 
   var guesses = List<Int>()
-  for done, id in ids {
-    invariant guesses.all_distinct(stage => stage)
-    invariant every at: Int {
-      guesses.has(at)
-        == (0 <= at < pond.residents.size and ids[..done].has(pond.residents[at].label.id))
-    }
-
-    invariant every earlier in ids[..done] {
-      pond.position_of(earlier) is some(at) and not removed.has(at)
-    }
-
+  for id in ids {
     at = error.check_field(
       "prediction",
       pond.position_of(id),

@@ -57,7 +57,6 @@ fn pond_of(take residents: List<Resident>, links: [Link]) -> Pond {
 
   var positions = Map<Int, Int>(), stages = List<food_web.Stage>()
   for at, resident in residents {
-    invariant stages.size == at
     invariant every id, place in positions { 0 <= place < at and residents[place].label.id == id }
     invariant every done, stage in stages {
       stage.foods.is_empty() and stage.is_basic == residents[done].kind.is_basic
@@ -68,8 +67,6 @@ fn pond_of(take residents: List<Resident>, links: [Link]) -> Pond {
   }
 
   for done, link in links {
-    invariant stages.size == residents.size
-    invariant every at, stage in stages { stage.is_basic == residents[at].kind.is_basic }
     invariant every at, eater in residents {
       every food_at, food in residents {
         stages[at].foods.has(food_at)

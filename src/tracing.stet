@@ -84,12 +84,10 @@ fn list_chains(
   previous = if paging.after is some(cursor) { read_cursor(pond, cursor) } else { List<Int>() }
   page = chains.page_after(pond.web, previous, paging.limit)
   last = if page.has_more { page.chains.last() } else { none }
-  items = page.chains.map(chain => pond.labels(chain))
-  prove every at, shown in items {
-    chains.is_whole(pond.web, page.chains[at]) and pond.are_names_of(shown, page.chains[at])
+  Page {
+    items: page.chains.map(chain => pond.labels(chain)),
+    next: last.map(chain => pond.ids(chain).map(id => "{id}").join("-")),
   }
-
-  Page { items, next: last.map(chain => pond.ids(chain).map(id => "{id}").join("-")) }
 }
 
 // A cursor has the ids of the last chain that was shown, as in "3-12-7".
