@@ -80,6 +80,17 @@ fn list_chains(
     }
   }
 
+  // It shows all of the page, and says if there's another.
+  claim if succeeds {
+    last ponds.load(_, _, _) returned pond
+      and last chains.page_after(web, _, limit) returned page
+      and web == pond.web
+      and limit == paging.limit
+      and result.items.size == page.chains.size
+      and (every at, shown in result.items { pond.are_names_of(shown, page.chains[at]) })
+      and (result.next is not none) == page.has_more
+  }
+
   pond = ponds.load(member, edit tx, season)
   previous = if paging.after is some(cursor) { read_cursor(pond, cursor) } else { List<Int>() }
   page = chains.page_after(pond.web, previous, paging.limit)
