@@ -5,6 +5,7 @@
 - **In which wave does a loop fall?** The spec says only that it can't feed itself. Here its members fall together, in the wave after the last food from outside the loop has gone.
 - **Is the removed species a loss?** Here its stages are listed apart, as `removed`, and wave 1 has the first to go hungry.
 - **What of a creature that had no chain to begin with,** because nobody has yet seen it eat? It isn't blamed on the removal. It's listed apart, as `already_unfed`.
+- **May a class tell that others are busy?** Ids are counted across the whole service, so a gap in them shows how many rows other classes or classmates have added, though nothing of what's in them. Here that isn't taken to be seeing their work.
 
 ## Rules that must always hold
 1. A creature is fed exactly when some chain leads from it to a producer or another basic food. A loop can't feed itself.
