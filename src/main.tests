@@ -88,6 +88,28 @@ test "a new token ends the last one" {
   })
 }
 
+// Replaces a teacher's token while the body of their request is still on its way.
+fn send_while_shut_out(teacher: Person, method: Str, path: Str, body: Str) -> Reply {
+  (reply, _) = tasks.all(
+    () => teacher.client.with_slow_body(1s).call(method, path, body),
+    () => {
+      _ = tasks.sleep(500ms)
+      expect admin().post("/teachers/{teacher.id}/token", "").status() == 201
+    },
+  )
+
+  reply
+}
+
+test "a teacher who has been shut out can't finish making themselves a pupil's token" {
+  with_server(() => {
+    class = add_class()
+    leaver = enrol(admin(), "/classes/{class.id}/teachers", "Mr Reed")
+    expect send_while_shut_out(leaver, "POST", "/pupils", named("Back door")).status() == 401
+    expect class.teacher.get("/people").int_at("people.size") == 4
+  })
+}
+
 // ## Species
 
 data Species { id: Int, stages: List<Int> }
