@@ -6,7 +6,7 @@ import sql
 import tasks
 import server/access_test { Customer }
 import server/db { Schema }
-import server/scenarios { Reply, TestClient, anonymous, as_user }
+import server/scenarios { Reply, TestClient, anonymous, as_user, served_routes, wait }
 import server/test_db
 import server/two_worlds
 import ./class_model { Records }
@@ -28,6 +28,11 @@ fn with_token(name: Str, token: Str) -> TestClient {
 fn admin() -> TestClient { with_token("admin", admin_token) }
 
 fn named(name: Str) -> Text { json.object().put("name", name).finish() }
+
+fn after(delay: Duration, send: fn() -> Reply) -> Reply {
+  _ = tasks.sleep(delay)
+  send()
+}
 
 // ## Classes and people
 
@@ -734,6 +739,76 @@ fn set_up_class(name: Str) -> Customer {
 test "each route keeps classes apart, and a pupil can't do a teacher's job" {
   set_time_limit(10m)
   access_test.run(with_distinct_ids, set_up_class, read_rows: test_db.rows)
+}
+
+// ## Requests that are under way
+
+// The method and a path of each route that takes a teacher's or a pupil's token.
+fn class_routes() -> List<(Text, Text)> {
+  routes = served_routes().filter(((_, pattern)) => {
+    not ["/classes", "/teachers", "/healthz"].any(prefix => pattern.starts_with(prefix))
+  })
+
+  expect not routes.is_empty()
+  routes.map(((method, pattern)) => {
+    (copy method, pattern.replace(":season", "spring").replace(":id", "2"))
+  })
+}
+
+// Until `scene` ends, a request that saves an observation has to wait, with its class's lock held.
+fn with_observations_held_up(scene: fn()) {
+  with db.Pool = db.new_pool(), db.Db = test_db.of_scene() {
+    db.transaction_no_retry(tx => {
+      _ = tx.execute_and_count("lock table observation in exclusive mode")
+      scene()
+    })
+  }
+}
+
+test "no route takes a token that was replaced while the request's body was arriving" {
+  with_server(() => {
+    class = add_class()
+    for (method, path) in class_routes() {
+      leaver = enrol(admin(), "/classes/{class.id}/teachers", "Mr Reed")
+      expect send_while_shut_out(leaver, method, path, named("Too late")).status() == 401
+    }
+  })
+}
+
+test "no write takes a token that was replaced while it waited its turn" {
+  with_server(() => {
+    class = add_class()
+    snail = add_stage(class, "Snail")
+    for (method, path) in class_routes().filter(route => route.0 != "GET") {
+      leaver = enrol(admin(), "/classes/{class.id}/teachers", "Mr Reed")
+      (_, ahead, behind) = tasks.all(
+        () => with_observations_held_up(() => {
+          _ = tasks.sleep(600ms)
+          expect admin().post("/teachers/{leaver.id}/token", "").status() == 201
+        }),
+        () => after(200ms, () => see(class.ann, snail)),
+        () => after(400ms, () => leaver.client.call(method, path, named("Too late"))),
+      )
+      expect ahead.status() == 201 and behind.status() == 401
+    }
+  })
+}
+
+test "a token isn't replaced until a write that it was let in for has been saved" {
+  with_server(() => {
+    class = add_class()
+    snail = add_stage(class, "Snail")
+    leaver = enrol(admin(), "/classes/{class.id}/teachers", "Mr Reed")
+    (_, _, listed) = tasks.all(
+      () => with_observations_held_up(() => wait(600ms)),
+      () => after(200ms, () => see(leaver.client, snail)),
+      () => after(400ms, () => {
+        expect admin().post("/teachers/{leaver.id}/token", "").status() == 201
+        class.ann.get("/observations")
+      }),
+    )
+    expect listed.int_at("items.size") == 1
+  })
 }
 
 // ## What's private
