@@ -16,6 +16,7 @@
 6. Only a teacher approves a link or marks a basic food, and only approved links of that season feed anyone.
 7. No other class can see or change our work.
 8. Every link has an observation behind it, in its own season.
+9. Once a token has been replaced, nothing more is saved with it, even by a request that was already under way.
 
 ## Other rules
 - A species that lists no life stages gets one, with its own name. Its last stage can't be deleted.

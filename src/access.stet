@@ -18,29 +18,45 @@ import server/verbs
 // The admin runs the service. They set up classes, and belong to none.
 pub const admin_rank = 1
 
-data TokenOwner is Row { id: Int }
+pub data TokenOwner is Row { id: Int, token_hash: List<u8> }
+
+// Whose token a request had when it arrived.
+pub type Bearer = admin | person(TokenOwner)
+
+fn Bearer.account(self) -> Text {
+  match self {
+    :admin => "admin"
+    :person(owner) => "{owner.id}"
+  }
+}
 
 // The admin's token is a setting. Every other is stored, as its hash.
-pub fn sign_in(request: http.SignInRequest, admin_token: keys.Key) -> auth.SignIn<Text> {
+pub fn sign_in(request: http.SignInRequest, admin_token: keys.Key) -> auth.SignIn<Bearer> {
   proof = auth.verify_key("ADMIN_TOKEN", request.bearer(), admin_token) catch e {
     return auth.key_unavailable(e)
   }
 
   if proof is not none {
-    return auth.by_proof_lookup(proof, _ => :found("admin", admin_rank))
+    return auth.by_proof_lookup_with_id(
+      proof,
+      _ => :found(Bearer.admin, admin_rank),
+      Bearer.account,
+    )
   }
 
-  auth.by_hash(request.bearer(), hash => {
-    owner = People.whole().find_by_token<TokenOwner>("token_hash", hash) else return :unknown
-    :found("{owner.id}", 0)
-  })
+  auth.by_hash_with_id(request.bearer(), hash => find_bearer(hash), Bearer.account)
+}
+
+fn find_bearer(hash: [u8; 32]) -> auth.LookupResult<Bearer> {
+  owner = People.whole().find_by_token<TokenOwner>("token_hash", hash) else return :unknown
+  :found(:person(owner), 0)
 }
 
 pub type Role = teacher | pupil
 pub Role is Json
 pub Role is Row
 
-data Membership is Row { role: Role }
+data Membership is Row { role: Role, token_hash: List<u8> }
 
 // A teacher or a pupil. Each is in one class, so their token says which class a request is about.
 pub check Member { class: owned.TenantOf<ClassKind>, person: auth.Owner, role: Role }
@@ -48,22 +64,27 @@ pub check Member { class: owned.TenantOf<ClassKind>, person: auth.Owner, role: R
 pub check Teacher { pub readonly member: Member }
 
 // In a change this locks the class, so what a handler reads stays true until it commits.
-fn admit_member(by: SignedIn<Text>, edit tx: Tx) -> Member {
-  if by.role == admin_rank { fail error.forbidden("the admin isn't in a class") }
+fn admit_member(by: SignedIn<Bearer>, edit tx: Tx) -> Member {
+  :person(bearer) = by.id else fail error.forbidden("the admin isn't in a class")
   own_class = error.found(People.tenant_of_row(edit tx, by.owner(), "true"))
   (class, membership) = People.admit_in(edit tx, by.owner(), own_class.id)
+
+  // The token may have been replaced while the request waited for its body or for that lock.
+  if membership.token_hash != bearer.token_hash { fail error.new(401, code: "token_replaced") }
   Member { class, person: by.owner(), role: membership.role }
 }
 
-pub Member is verbs.Caller<Text> {
+pub Member is verbs.Caller<Bearer> {
   checks = ["member"]
-  fn admit(take by: SignedIn<Text>, _given: (), edit tx: Tx) -> Member { admit_member(by, edit tx) }
+  fn admit(take by: SignedIn<Bearer>, _given: (), edit tx: Tx) -> Member {
+    admit_member(by, edit tx)
+  }
 }
 
-pub Teacher is verbs.Caller<Text> {
+pub Teacher is verbs.Caller<Bearer> {
   checks = ["member", "teacher"]
 
-  fn admit(take by: SignedIn<Text>, _given: (), edit tx: Tx) -> Teacher {
+  fn admit(take by: SignedIn<Bearer>, _given: (), edit tx: Tx) -> Teacher {
     member = admit_member(by, edit tx)
     if member.role is not :teacher { fail error.forbidden("only a teacher may do that") }
     Teacher { member }
@@ -88,7 +109,7 @@ pub Classes is row_ids.Table {
   fn column() -> row_ids.Column { Classes.whole().ids_in("id") }
 }
 
-pub fn all_classes(admin: Staff<Text>) -> sql.Writable<Classes, sql.Everyone> {
+pub fn all_classes(admin: Staff<Bearer>) -> sql.Writable<Classes, sql.Everyone> {
   Classes.whole().for_staff(admin)
 }
 
@@ -113,7 +134,7 @@ pub fn editable_pupils(teacher: Teacher) -> sql.Writable<People> {
   People.writable(teacher.member.class).restrict_to("role = 'pupil'")
 }
 
-pub fn all_teachers(admin: Staff<Text>) -> sql.Writable<People, sql.Everyone> {
+pub fn all_teachers(admin: Staff<Bearer>) -> sql.Writable<People, sql.Everyone> {
   People.whole().for_staff(admin).restrict_to("role = 'teacher'")
 }
 

@@ -8,11 +8,11 @@ import server/db { Tx }
 import server/http { Created }
 import server/row_ids { Id }
 import server/verbs { Verbs }
-import ./access { Member, SpeciesTable, Stages, Teacher }
+import ./access { Bearer, Member, SpeciesTable, Stages, Teacher }
 import ./names { Name }
 import ./quotas { Quota }
 
-pub fn add_routes(edit router: http.Router<Text>) {
+pub fn add_routes(edit router: http.Router<Bearer>) {
   router.query("GET /species", list_species)
   router.change("POST /species", add_species)
   router.change("PUT /species/:id/name", rename_species)

@@ -7,10 +7,10 @@ import server/owned
 import server/row
 import server/row_ids { Id }
 import server/verbs { Verbs }
-import ./access { Classes }
+import ./access { Bearer, Classes }
 import ./names { Name }
 
-pub fn add_routes(edit router: http.Router<Text>) {
+pub fn add_routes(edit router: http.Router<Bearer>) {
   router.query("GET /classes", list_classes)
   router.change("POST /classes", add_class)
 }
@@ -18,7 +18,7 @@ pub fn add_routes(edit router: http.Router<Text>) {
 data NewClass is Json { name: Name }
 data Class is Json, Row { id: Id<Classes>, name: Text }
 
-fn add_class(admin: Staff<Text>, edit tx: Tx, new: NewClass) -> Created<Class> {
+fn add_class(admin: Staff<Bearer>, edit tx: Tx, new: NewClass) -> Created<Class> {
   Created(
     row.required(
       tx.execute_one<Class>(
@@ -28,6 +28,6 @@ fn add_class(admin: Staff<Text>, edit tx: Tx, new: NewClass) -> Created<Class> {
   )
 }
 
-fn list_classes(admin: Staff<Text>, edit tx: Tx, paging: owned.Wanted<100>) -> Page<Class> {
+fn list_classes(admin: Staff<Bearer>, edit tx: Tx, paging: owned.Wanted<100>) -> Page<Class> {
   tx.page<Class>(access.all_classes(admin), "id", paging.page())
 }

@@ -9,13 +9,13 @@ import server/owned
 import server/row
 import server/row_ids { Id }
 import server/verbs { Verbs }
-import ./access { Experiments, Member, Teacher }
+import ./access { Bearer, Experiments, Member, Teacher }
 import ./outcomes { Outcome }
 import ./ponds
 import ./quotas { Quota }
 import ./seasons { Season }
 
-pub fn add_routes(edit router: http.Router<Text>) {
+pub fn add_routes(edit router: http.Router<Bearer>) {
   router.change("POST /experiments", add_experiment)
   router.query("GET /experiments", list_experiments)
   router.query("GET /experiments/:id", show_experiment)

@@ -9,7 +9,7 @@ import system
 import server/config
 import server/db { Db }
 import server/http
-import ./access
+import ./access { Bearer }
 import ./classes
 import ./database
 import ./experiments
@@ -18,7 +18,7 @@ import ./observations
 import ./catalog
 import ./people
 
-fn add_routes(edit router: http.Router<Text>) {
+fn add_routes(edit router: http.Router<Bearer>) {
   classes.add_routes(edit router)
   people.add_routes(edit router)
   catalog.add_routes(edit router)

@@ -9,11 +9,11 @@ import server/owned
 import server/row
 import server/row_ids { Id }
 import server/verbs { Verbs }
-import ./access { Member, Observations, Teacher }
+import ./access { Bearer, Member, Observations, Teacher }
 import ./quotas { Quota }
 import ./seasons { Season }
 
-pub fn add_routes(edit router: http.Router<Text>) {
+pub fn add_routes(edit router: http.Router<Bearer>) {
   router.query("GET /observations", list_observations)
   router.change("POST /observations", observe)
   router.change("DELETE /observations/:id", delete_observation)

@@ -7,11 +7,11 @@ import server/db { Tx }
 import server/http { Staff }
 import server/row
 import server/verbs { Verbs }
-import ./access { Member, Role, Teacher }
+import ./access { Bearer, Member, Role, Teacher }
 import ./names { Name }
 import ./quotas { Quota }
 
-pub fn add_routes(edit router: http.Router<Text>) {
+pub fn add_routes(edit router: http.Router<Bearer>) {
   router.query("GET /classes/:class/teachers", list_teachers)
   router.change("POST /classes/:class/teachers", add_teacher)
   router.query("GET /people", list_people)
@@ -26,11 +26,11 @@ data NewPerson is Json { name: Name }
 data Person is Json, Row { id: Int, name: Text, role: Role }
 data PersonList is Json { people: List<Person> }
 
-fn require_class(admin: Staff<Text>, edit tx: Tx, class: Int) {
+fn require_class(admin: Staff<Bearer>, edit tx: Tx, class: Int) {
   _ = error.found(tx.one<Int>("select id from {access.all_classes(admin)} where id = {class}"))
 }
 
-fn list_teachers(admin: Staff<Text>, edit tx: Tx, class: Int) -> PersonList {
+fn list_teachers(admin: Staff<Bearer>, edit tx: Tx, class: Int) -> PersonList {
   require_class(admin, edit tx, class)
   PersonList {
     people: tx.all<Person>("""
@@ -45,7 +45,7 @@ fn list_people(member: Member, edit tx: Tx) -> PersonList {
   }
 }
 
-fn add_teacher(admin: Staff<Text>, edit tx: Tx, class: Int, new: NewPerson) -> http.Response {
+fn add_teacher(admin: Staff<Bearer>, edit tx: Tx, class: Int, new: NewPerson) -> http.Response {
   require_class(admin, edit tx, class)
   token = auth.new_token()
   added = row.required(tx.execute_one<Person>("""
@@ -66,7 +66,7 @@ fn add_pupil(teacher: Teacher, edit tx: Tx, new: NewPerson) -> http.Response {
   http.json(201, json.encode(added)).with_token("token", token)
 }
 
-fn replace_teacher_token(admin: Staff<Text>, edit tx: Tx, id: Int) -> http.Response {
+fn replace_teacher_token(admin: Staff<Bearer>, edit tx: Tx, id: Int) -> http.Response {
   (teachers, token) = (access.all_teachers(admin), auth.new_token())
   tx.must_change("update {teachers} set token_hash = {token.hash} where id = {id}")
   http.json_with_token(201, "token", token)

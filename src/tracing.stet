@@ -4,13 +4,13 @@ import json { Json }
 import server/db { Page, Tx }
 import server/http
 import server/verbs { Verbs }
-import ./access { Member }
+import ./access { Bearer, Member }
 import ./catalog { Kind }
 import ./chains
 import ./ponds { Label, Pond }
 import ./seasons { Season }
 
-pub fn add_routes(edit router: http.Router<Text>) {
+pub fn add_routes(edit router: http.Router<Bearer>) {
   router.query("GET /seasons/:season/web", show_web)
   router.query("GET /seasons/:season/chains", list_chains)
 }
