@@ -811,6 +811,24 @@ test "a token isn't replaced until a write that it was let in for has been saved
   })
 }
 
+fn add_pupils(class: Class, count: Size) -> List<Person> {
+  List.filled_by(count, at => enrol(class.teacher, "/pupils", "Pupil {at}"))
+}
+
+test "thirty pupils who are waiting to write don't keep another class waiting" {
+  with_server(() => {
+    (busy, other) = (add_class(), add_class("Year 6"))
+    (pupils, snail) = (add_pupils(busy, 30), add_stage(busy, "Snail"))
+    (_, statuses) = tasks.all(
+      () => with_observations_held_up(() => {
+        expect after(1s, () => other.ann.with_timeout(1s).get("/people")).end is :status(200)
+      }),
+      () => tasks.map(pupils, pupil => after(200ms, () => see(pupil.client, snail)).status()),
+    )
+    expect statuses.all(status => status == 201)
+  })
+}
+
 // ## What's private
 
 // A snail that eats algae, which is a producer.
