@@ -33,3 +33,4 @@
 - Each person is in one class, so a teacher of two has two tokens. Nobody is deleted: to shut someone out, replace their token.
 - The admin sets up classes and teachers, and their own token opens no class's work.
 - A class has at most 200 pupils, 500 life stages and 10,000 links, and a person at most 2,000 observations and 500 experiments. One more gets 409 `quota`.
+- Four requests from a class's pupils run at once on each server, and four from its teachers. The rest wait their turn, and get 503 `busy` if it hasn't come in 30 seconds.

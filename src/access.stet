@@ -18,7 +18,7 @@ import server/verbs
 // The admin runs the service. They set up classes, and belong to none.
 pub const admin_rank = 1
 
-pub data TokenOwner is Row { id: Int, token_hash: List<u8> }
+pub data TokenOwner is Row { id: Int, class_id: Int, role: Role, token_hash: List<u8> }
 
 // Whose token a request had when it arrived.
 pub type Bearer = admin | person(TokenOwner)

@@ -17,6 +17,7 @@ import ./tracing
 import ./observations
 import ./catalog
 import ./people
+import ./turns
 
 fn add_routes(edit router: http.Router<Bearer>) {
   classes.add_routes(edit router)
@@ -57,6 +58,7 @@ fn main() {
         request => access.sign_in(request, admin_token),
         http.json_errors,
         add_routes,
+        order: turns.ByClass { max_body: http_config.max_body },
       )
     }
   })

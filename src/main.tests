@@ -815,17 +815,44 @@ fn add_pupils(class: Class, count: Size) -> List<Person> {
   List.filled_by(count, at => enrol(class.teacher, "/pupils", "Pupil {at}"))
 }
 
-test "thirty pupils who are waiting to write don't keep another class waiting" {
+test "thirty pupils who are waiting to write don't keep their teacher or another class waiting" {
   with_server(() => {
     (busy, other) = (add_class(), add_class("Year 6"))
     (pupils, snail) = (add_pupils(busy, 30), add_stage(busy, "Snail"))
     (_, statuses) = tasks.all(
       () => with_observations_held_up(() => {
-        expect after(1s, () => other.ann.with_timeout(1s).get("/people")).end is :status(200)
+        for by in [other.ann, busy.teacher] {
+          expect after(1s, () => by.with_timeout(1s).get("/people")).end is :status(200)
+        }
       }),
       () => tasks.map(pupils, pupil => after(200ms, () => see(pupil.client, snail)).status()),
     )
     expect statuses.all(status => status == 201)
+  })
+}
+
+test "pupils whose requests arrive slowly don't keep a classmate waiting" {
+  with_server(() => {
+    class = add_class()
+    (pupils, snail) = (add_pupils(class, 30), add_stage(class, "Snail"))
+    (quick, statuses) = tasks.all(
+      () => after(1s, () => see(class.ann.with_timeout(1s), snail)),
+      () => tasks.map(pupils, pupil => see(pupil.client.with_slow_body(5s), snail).status()),
+    )
+    expect quick.end is :status(201) and statuses.all(status => status == 201)
+  })
+}
+
+test "a pupil who floods the class has only four requests ahead of a classmate" {
+  with_server(() => {
+    class = add_class()
+    snail = add_stage(class, "Snail")
+    (_, statuses, late) = tasks.all(
+      () => with_observations_held_up(() => wait(600ms)),
+      () => tasks.map_index(30, _ => after(200ms, () => see(class.ann, snail)).status()),
+      () => after(400ms, () => see(class.bo, snail)),
+    )
+    expect statuses.all(status => status == 201) and late.int_at("id") == 5
   })
 }
 
