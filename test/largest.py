@@ -1,54 +1,8 @@
 #!/usr/bin/env python3
 """Fills a class to its limits through the built server, and calls each route that reads it all."""
-import http.client
-import json
-import os
-import secrets
-import subprocess
-import time
+from served import ADMIN, all_items, call, expect_quota, post, run
 
 STAGES, LINKS, PUPILS, OBSERVATIONS_EACH, EXPERIMENTS_EACH = 500, 10_000, 200, 2_000, 500
-ADMIN = secrets.token_hex(16)
-connection = http.client.HTTPConnection("127.0.0.1", int(os.environ["PORT"]), timeout=60)
-slowest = {}
-
-
-def call(token, method, path, body=None, status=200):
-    began = time.monotonic()
-    headers = {"authorization": f"Bearer {token}", "content-type": "application/json"}
-    connection.request(method, path, None if body is None else json.dumps(body), headers)
-    reply = connection.getresponse()
-    text = reply.read()
-    assert reply.status == status, (method, path, reply.status, text[:300])
-    route = method + " " + "/".join(p for p in path.split("?")[0].split("/") if not p.isdigit())
-    slowest[route] = max(slowest.get(route, 0), time.monotonic() - began)
-    return json.loads(text) if text else None
-
-
-def post(token, path, body):
-    return call(token, "POST", path, body, 201)
-
-
-def expect_quota(token, path, body):
-    assert call(token, "POST", path, body, 409)["code"] == "quota"
-
-
-def all_items(token, path):
-    page = call(token, "GET", path)
-    yield from page["items"]
-    while "next" in page:
-        page = call(token, "GET", f"{path}?after={page['next']}")
-        yield from page["items"]
-
-
-def wait_until_ready():
-    for _ in range(300):
-        try:
-            return call(ADMIN, "GET", "/classes")
-        except ConnectionError:
-            connection.close()
-            time.sleep(0.1)
-    raise TimeoutError("the server didn't start")
 
 
 def longest_name(number):
@@ -108,15 +62,4 @@ def fill_and_read():
     expect_quota(pupils[-1], "/experiments", experiment)
 
 
-with open("server.log", "w") as log:
-    environment = {**os.environ, "ADMIN_TOKEN": ADMIN}
-    server = subprocess.Popen([os.environ["PROGRAM"]], env=environment, stdout=log, stderr=log)
-    try:
-        wait_until_ready()
-        fill_and_read()
-    finally:
-        server.terminate()
-        server.wait()
-
-for route, seconds in slowest.items():
-    print(f"{seconds * 1000:5.0f} ms at most for {route}")
+run(fill_and_read)

@@ -1,0 +1,64 @@
+"""Starts the built server and calls it, for the scripts in this folder."""
+import http.client
+import json
+import os
+import secrets
+import subprocess
+import time
+
+ADMIN = secrets.token_hex(16)
+connection = http.client.HTTPConnection("127.0.0.1", int(os.environ["PORT"]), timeout=60)
+slowest = {}
+
+
+def call(token, method, path, body=None, status=200):
+    began = time.monotonic()
+    headers = {"authorization": f"Bearer {token}", "content-type": "application/json"}
+    connection.request(method, path, None if body is None else json.dumps(body), headers)
+    reply = connection.getresponse()
+    text = reply.read()
+    assert reply.status == status, (method, path, reply.status, text[:300])
+    route = method + " " + "/".join(p for p in path.split("?")[0].split("/") if not p.isdigit())
+    slowest[route] = max(slowest.get(route, 0), time.monotonic() - began)
+    return json.loads(text) if text else None
+
+
+def post(token, path, body):
+    return call(token, "POST", path, body, 201)
+
+
+def expect_quota(token, path, body):
+    assert call(token, "POST", path, body, 409)["code"] == "quota"
+
+
+def all_items(token, path):
+    page = call(token, "GET", path)
+    yield from page["items"]
+    while "next" in page:
+        page = call(token, "GET", f"{path}?after={page['next']}")
+        yield from page["items"]
+
+
+def wait_until_ready():
+    for _ in range(300):
+        try:
+            return call(ADMIN, "GET", "/classes")
+        except ConnectionError:
+            connection.close()
+            time.sleep(0.1)
+    raise TimeoutError("the server didn't start")
+
+
+def run(scene):
+    with open("server.log", "w") as log:
+        environment = {**os.environ, "ADMIN_TOKEN": ADMIN}
+        server = subprocess.Popen([os.environ["PROGRAM"]], env=environment, stdout=log, stderr=log)
+        try:
+            wait_until_ready()
+            scene()
+        finally:
+            server.terminate()
+            server.wait()
+
+    for route, seconds in slowest.items():
+        print(f"{seconds * 1000:5.0f} ms at most for {route}")
