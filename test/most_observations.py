@@ -1,0 +1,38 @@
+#!/usr/bin/env python3
+"""Gives a class all the observations that its pupils may make, and sees that calls stay quick."""
+import os
+import subprocess
+
+from served import ADMIN, call, expect_quota, post, run, slowest
+
+STAGES, PUPILS, OBSERVATIONS_EACH = 500, 200, 2_000
+MOST_SECONDS = 3  # The slowest call takes about 0.1 s, which leaves room for a busy machine.
+
+
+def use_up_observations():
+    """Adds summer sightings of one stage after another. As requests, they would take minutes."""
+    statement = f"""
+        insert into observation (class_id, observer_id, season, stage_id, note)
+        select class_id, id, 'summer', ntile({STAGES}) over (order by id), ''
+        from person, generate_series(1, {OBSERVATIONS_EACH}) where role = 'pupil';
+        analyze observation, link, stage, species"""
+    subprocess.run(["psql", "-Xq", "-c", statement, os.environ["DATABASE_URL"]], check=True)
+
+
+def fill_and_call():
+    # The database is empty, so each table's ids count from 1.
+    post(ADMIN, "/classes", {"name": "Year 5"})
+    teacher = post(ADMIN, "/classes/1/teachers", {"name": "Ms Reed"})["token"]
+    pupils = [post(teacher, "/pupils", {"name": f"Pupil {n}"})["token"] for n in range(PUPILS)]
+    for n in range(STAGES):
+        post(teacher, "/species", {"name": f"Species {n}"})
+
+    use_up_observations()
+    expect_quota(pupils[-1], "/observations", {"season": "summer", "stage": 1})
+    assert len(call(teacher, "GET", "/seasons/summer/web")["stages"]) == STAGES
+
+    slow = {route: round(took, 1) for route, took in slowest.items() if took > MOST_SECONDS}
+    assert not slow, slow
+
+
+run(fill_and_call)
