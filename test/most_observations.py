@@ -31,6 +31,21 @@ def fill_and_call():
     expect_quota(pupils[-1], "/observations", {"season": "summer", "stage": 1})
     assert len(call(teacher, "GET", "/seasons/summer/web")["stages"]) == STAGES
 
+    # These are the other calls that read observations, by a statement, a rule or a foreign key.
+    seen = post(teacher, "/observations", {"season": "summer", "stage": STAGES, "eating": 1})
+    call(teacher, "PUT", "/stages/1/kind", {"kind": "producer"}, 204)
+    call(teacher, "PUT", "/links/1/status", {"status": "approved"}, 204)
+    assert call(teacher, "GET", "/links")["items"][0]["observations"] == 1
+    assert len(call(teacher, "GET", "/seasons/summer/chains")["items"][0]) == 2
+    assert call(teacher, "GET", "/seasons/winter/web")["stages"] == []
+    assert call(teacher, "GET", "/observations?season=winter")["items"] == []
+    assert len(call(teacher, "GET", f"/observations?stage={STAGES}")["items"]) == 100
+
+    ran = post(pupils[0], "/experiments", {"season": "summer", "species": 1, "prediction": []})
+    assert [stage["id"] for stage in ran["outcome"]["prediction"]["missed"]] == [STAGES]
+    call(teacher, "DELETE", f"/observations/{seen['id']}", status=204)
+    call(teacher, "DELETE", f"/species/{STAGES}", status=409)
+
     slow = {route: round(took, 1) for route, took in slowest.items() if took > MOST_SECONDS}
     assert not slow, slow
 
