@@ -33,7 +33,9 @@ pub fn load(member: Member, edit tx: Tx, season: Season) -> Pond {
     select stage.id, species.name as species_name, stage.name, stage.species_id, stage.kind
     from {access.stages(member)} join {access.species(member)} on species.id = stage.species_id
     where stage.id in (select food_id from {approved})
-      or stage.id in (select stage_id from {access.observations(member)} where season = {season})
+      or exists (
+        select 1 from {access.observations(member)} seen
+        where seen.stage_id = stage.id and seen.season = {season})
     order by stage.id
     """)
 
