@@ -9,3 +9,4 @@ fn is_name(text: Str) -> Bool {
 
 expect is_name("Great pond snail") and is_name("é".repeat(60))
 expect not is_name(each("", " \u{a0}", "two\nlines", "a".repeat(61)))
+expect not is_name(each("\u{200b}", "two\u{2028}lines"))
