@@ -20,7 +20,7 @@
 
 ## Other rules
 - A species that lists no life stages gets one, with its own name. Its last stage can't be deleted.
-- A name is one line of 1 to 60 characters, and a note has at most 1,000. No two species in a class, or stages in a species, have names that differ only in case or in the spaces around them.
+- A name is one line of 1 to 60 characters, with no control characters and at least one that shows. A note has at most 1,000 characters, and no NUL. No two species in a class, or stages in a species, have names that differ only in case or in the spaces around them.
 - The mark of a producer or a basic food is on a life stage, and holds in every season. A marked stage stays fed even if it also eats.
 - A stage is in a season's web if it was observed in that season, or is the food in one of its approved links. Sightings need no approval.
 - A link belongs to one season. Seeing it again adds to its count, and doesn't undo the teacher's decision. A stage may eat its own kind.

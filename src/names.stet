@@ -4,7 +4,11 @@ import unicode
 pub type Name = Text where is_name(it), "must be one line of 1 to 60 characters, and not blank"
 
 fn is_name(text: Str) -> Bool {
-  text.char_count() <= 60 and not unicode.trim(text).is_empty() and not text.chars.any(c => c < ' ')
+  text.char_count() <= 60
+    and text.chars.any(c => not c.is_space() and not unicode.is_default_ignorable(c))
+    and not text.chars.any(
+      c => unicode.category(c) is :control | :line_separator | :paragraph_separator
+    )
 }
 
 expect is_name("Great pond snail") and is_name("é".repeat(60))
