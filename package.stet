@@ -14,3 +14,6 @@ limits src/main.stet
   only src/catalog may use src/access.addable_stages, src/access.editable_stages
   only src/observations may use src/access.own_observations, src/access.deletable_observations
   only src/observations may use src/access.pending_links, src/access.editable_links
+
+  // Nor can it have them write for it.
+  only src/main may use src/catalog.stet, src/observations.stet
