@@ -174,6 +174,12 @@ pub fn page_after(web: Web, previous: [Int], limit: Int) -> Page {
     }
   }
 
+  // And a later page is only promised if there's a chain to go on it.
+  claim if result.has_more {
+    result.chains.last() is some(last)
+      and any other: List<Int> { is_whole(web, other) and comes_before(last, other) }
+  }
+
   claim result.chains.size <= limit
   claim if result.has_more {
     result.chains.size == limit or result.chains.sum(chain => chain.size) >= 1_000

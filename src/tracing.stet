@@ -80,7 +80,16 @@ fn list_chains(
     }
   }
 
-  // It shows all of the page, and says if there's another.
+  // It goes on from the chain in the caller's cursor, or else from the start.
+  claim before chains.page_after(_, previous, _) {
+    if paging.after is some(sent) {
+      last read_cursor(_, cursor) returned path and cursor == sent and path == previous
+    } else {
+      previous.is_empty()
+    }
+  }
+
+  // It shows all of the page. If there's another, the cursor is that of this page's last chain.
   claim if succeeds {
     last ponds.load(_, _, _) returned pond
       and last chains.page_after(web, _, limit) returned page
@@ -89,6 +98,9 @@ fn list_chains(
       and result.items.size == page.chains.size
       and (every at, shown in result.items { pond.are_names_of(shown, page.chains[at]) })
       and (result.next is not none) == page.has_more
+      and if page.has_more {
+        page.chains.last() is some(chain) and result.next == cursor_of(pond, chain)
+      }
   }
 
   pond = ponds.load(member, edit tx, season)
@@ -97,11 +109,13 @@ fn list_chains(
   last = if page.has_more { page.chains.last() } else { none }
   Page {
     items: page.chains.map(chain => pond.labels(chain)),
-    next: last.map(chain => pond.ids(chain).map(id => "{id}").join("-")),
+    next: last.map(chain => cursor_of(pond, chain)),
   }
 }
 
 // A cursor has the ids of the last chain that was shown, as in "3-12-7".
+fn cursor_of(pond: Pond, chain: [Int]) -> Text { pond.ids(chain).map(id => "{id}").join("-") }
+
 fn read_cursor(pond: Pond, cursor: Str) -> List<Int> {
   var path = List<Int>()
   for part in cursor.split('-') {
