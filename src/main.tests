@@ -6,7 +6,9 @@ import sql
 import tasks
 import server/access_test { Customer }
 import server/db { Schema }
-import server/scenarios { Reply, TestClient, anonymous, as_user, served_routes, wait }
+import server/scenarios {
+  Reply, TestClient, anonymous, as_user, kill, served_routes, set_peer, start, wait,
+}
 import server/test_db
 import server/two_worlds
 import ./class_model { Records }
@@ -853,6 +855,22 @@ test "a pupil who floods the class has only four requests ahead of a classmate" 
       () => after(400ms, () => see(class.bo, snail)),
     )
     expect statuses.all(status => status == 201) and late.int_at("id") == 5
+  })
+}
+
+test "while the database is down, calls are refused and nobody is signed out" {
+  with_server(() => {
+    class = add_class()
+    snail = add_stage(class, "Snail")
+    set_peer("sql", :down)
+    expect see(class.ann, snail).status() == 503 and class.ann.get("/species").status() == 503
+
+    set_peer("sql", :ok)
+    wait(10s)
+    expect see(class.ann, snail).status() == 201
+    kill()
+    start([])
+    expect class.bo.get("/observations").int_at("items.size") == 1
   })
 }
 
