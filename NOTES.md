@@ -6,6 +6,9 @@
 - **Is the removed species a loss?** Here its stages are listed apart, as `removed`, and wave 1 has the first to go hungry.
 - **What of a creature that had no chain to begin with,** because nobody has yet seen it eat? It isn't blamed on the removal. It's listed apart, as `already_unfed`.
 - **May a class tell that others are busy?** Ids are counted across the whole service, so a gap in them shows how many rows other classes or classmates have added, though nothing of what's in them. Here that isn't taken to be seeing their work.
+- **Should renaming a species rename the stage that was named after it?** Here it doesn't, so a teacher who corrects "Algea" has to correct its stage too.
+- **May one pupil use up the class's life stages?** Here one request can add all 500, and nobody can add more until a teacher deletes some. The alternative is a limit for each pupil, which would stop one of them from typing in the whole class's list.
+- **Should there be a limit on bytes, or on writes a day?** Here only rows are counted. A reply to a write with an `Idempotency-Key` is kept for a day, which on the largest web comes to about 270 MB for one pupil's 500 experiments. A teacher's edits have no limit.
 
 ## Rules that must always hold
 1. A creature is fed exactly when some chain leads from it to a producer or another basic food. A loop can't feed itself.

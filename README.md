@@ -62,7 +62,7 @@ Every route but `GET /healthz` takes a bearer token. A teacher's or a pupil's to
 | Class | `GET /experiments`, `GET /experiments/:id` | A pupil sees their own, and a teacher everyone's |
 | Teacher | `DELETE /species/:id`, `/stages/:id`, `/observations/:id`, `/experiments/:id` | |
 
-A season is `spring`, `summer`, `autumn` or `winter`. A list of `items` is a page: if it has a `next`, pass that as `?after=`, and `?limit=` makes pages smaller. An error is `{"error": …}`, often with a `code` or a `field`. A write that's sent again with the same `Idempotency-Key` header isn't done twice, apart from replacing a token.
+A season is `spring`, `summer`, `autumn` or `winter`. A list of `items` is a page: if it has a `next`, pass that as `?after=`, and `?limit=` makes pages smaller. An error is `{"error": …}`, often with a `code` or a `field`. A write that's sent again within a day with the same `Idempotency-Key` header isn't done twice, apart from replacing a token. If the first reply had a token, the repeat gets 409 `already_done`.
 
 ## What's proved, and what's tested
 These are proved for every web, from the rows that were read for a season to the web, the page of chains or the experiment's outcome that's worked out from them. They cover the calls that return, and don't say that a call ends or never panics.
@@ -72,16 +72,18 @@ These are proved for every web, from the rows that were read for a season to the
 - **When.** A stage falls in the wave after the last lost stage that its food comes by way of, not counting those in a loop with it, or in wave 1 if there's none. No wave is empty. So when a stage starves, each of its foods was removed, never had a chain, fell in an earlier wave, or is falling with it in a loop.
 - **An experiment's outcome.** `removed` has all of the species' stages in that web, and `already_unfed` has the others that had no chain to begin with. Each stage of the web is just one of removed, lost, already unfed or still fed. Working out an outcome is refused exactly when the species isn't in the web, or a guess isn't one of the web's other stages.
 - **The prediction.** A guess is right exactly when it's in a wave, and wrong otherwise. A loss is missed exactly when it wasn't guessed. None is listed twice.
-- **The chains.** Each one that's listed is real, has no stage twice, and goes on until nothing else eats its last stage. Going on from a given chain, a page skips and repeats none, and it only stops short of the end when it's full.
+- **The chains.** Each one that's listed is real, has no stage twice, and goes on until nothing else eats its last stage. Going on from a given chain, a page skips and repeats none, and it only stops short of the end when it's full. It offers a next page exactly when there's another chain.
 
 The database checks these at each commit, whichever route or program writes:
 - Each link has an observation behind it, in its own season.
 - Each species has a life stage.
 - A saved experiment isn't edited.
 
-The compiler checks that the experiments' code has no way to write species, stages, links or observations. It also makes every statement take its rows from src/access.stet, which narrows them to the caller's class.
+The compiler checks that the experiments' code can't use the functions of src/access.stet that write species, stages, links or observations, or call the modules that do. package.stet lists those functions by name, so add any new one there. It also makes every statement take its rows from src/access.stet, which narrows them to the caller's class.
 
 The rest is only tested:
 - Which rows are read for a season, and so that only its approved links feed anyone. Also saving an outcome and reading it back, writing and reading a page's `next` cursor, the names and kinds in a season's web, and each reply's JSON. Generated lessons go through the server and Postgres, and their webs, chains and experiments are compared with a slow model.
 - That no reply depends on what's in a classmate's experiment, or in another class's work. Ids do show how many rows were added elsewhere (NOTES.md).
-- That experiments leave the records as they were, who may do what on each route, pupils writing at the same time, retries, and a class that's filled to its limits.
+- That experiments leave the records as they were, who may do what on each route, pupils writing at the same time, retries, a database outage, and a class with the most stages, links and observations that it may have.
+- That a replaced token stops a request that's under way, on every route.
+- That a busy class doesn't keep another waiting, and one pupil can't block their classmates.
