@@ -13,6 +13,8 @@ Postgres 14 or later has to be installed.
 
 HOST and PORT say where it listens, and HOSTS lists the names that it answers to.
 
+Nothing limits the bytes that are stored, or the writes in a day, so watch the database's disk. The reply to each write that has an `Idempotency-Key` is kept there for a day. On the largest web, that comes to about 270 MB for one pupil's 500 experiments, and so about 54 GB for a class of 200, on top of the experiments themselves. Even that isn't a ceiling, since a teacher's edits have no quota, and deleting experiments makes room for more.
+
 ## A first lesson
 On an empty database, in a shell that has the same ADMIN_TOKEN:
 
