@@ -1,5 +1,5 @@
 // These tests run the real server beside an empty database, on a simulated network and clock.
-import json
+import json { Json }
 import keys { FakeKeys }
 import random { Rng }
 import sql
@@ -520,6 +520,83 @@ test "an experiment is kept as it was run, for its author and the teacher" {
 
     expect class.ann.delete(path).status() == 403 and class.teacher.delete(path).status() == 204
     expect class.ann.get(path).status() == 404
+  })
+}
+
+// ## Names
+
+data ListedStage is Json { id: Int, species: Int, name: Text, kind: Text }
+data ListedSpecies is Json { id: Int, name: Text, stages: List<ListedStage> }
+
+fn catalog_of(class: Class) -> List<ListedSpecies> {
+  json.decode<List<ListedSpecies>>(class.bo.get("/species").json_at("species"))
+}
+
+// Each is like "Frog: tadpole, adult".
+fn listed_names(class: Class) -> List<Text> {
+  catalog_of(class).map(one => "{one.name}: {one.stages.map(stage => copy stage.name).join(", ")}")
+}
+
+fn rename_species(class: Class, id: Int, name: Str) -> Reply {
+  class.teacher.put("/species/{id}/name", named(name))
+}
+
+fn rename_stage(class: Class, id: Int, name: Str) -> Reply {
+  class.teacher.put("/stages/{id}/name", named(name))
+}
+
+test "correcting a species' name corrects the stage that's named after it, but no experiment" {
+  with_server(() => {
+    class = add_class()
+    algae = add_species(class.ann, "Algea")
+    _ = mark(class.teacher, algae.stages[0], "producer")
+    add_link(class, add_stage(class, "Snail"), algae.stages[0])
+    ran = remove(class.ann, algae, [])
+    expect rename_species(class, algae.id, "Algae").status() == 204
+
+    expect class.bo.get("/species").json_at("species.0")
+      == `{"id":1,"name":"Algae","stages":[{"id":1,"species":1,"name":"Algae","kind":"producer"}]}`
+    expect class.bo.get("/seasons/spring/web").json_at("stages.0")
+      == `{"id":1,"species":1,"species_name":"Algae","name":"Algae",`
+        + `"kind":"producer","foods":[],"is_fed":true,"shortest_chain":[1]}`
+    expect class.bo.get("/seasons/spring/chains").json_at("items.0.0")
+      == `{"id":1,"species_name":"Algae","name":"Algae"}`
+
+    saved = class.ann.get("/experiments/{ran.int_at("id")}")
+    expect saved.body == ran.body
+    expect saved.json_at("outcome.removed") == `[{"id":1,"species_name":"Algea","name":"Algea"}]`
+  })
+}
+
+test "no other stage is renamed with its species, and no species with its stage" {
+  with_server(() => {
+    class = add_class()
+    frog = add_species(class.ann, "Tadpole")
+    expect class.ann.post("/species/{frog.id}/stages", named("adult")).status() == 201
+    (midge, newt) =
+      (add_species(class.ann, "Mige", ["larva"]), add_species(class.ann, "Eft", ["eft"]))
+    for renamed in [
+      rename_species(class, frog.id, "Frog"),
+      rename_species(class, midge.id, "Midge"),
+      rename_species(class, newt.id, "Newt"),
+      rename_stage(class, add_stage(class, "Snail"), "adult"),
+    ] {
+      expect renamed.status() == 204
+    }
+
+    expect listed_names(class)
+      == ["Frog: Tadpole, adult", "Midge: larva", "Newt: eft", "Snail: adult"]
+  })
+}
+
+test "a species and its stage are renamed together or not at all" {
+  with_server(() => {
+    class = add_class()
+    (_, leech) = (add_species(class.ann, "Algae"), add_species(class.ann, "Leech"))
+    expect is_refused(rename_species(class, leech.id, "algae"), "name_taken")
+    expect listed_names(class) == ["Algae: Algae", "Leech: Leech"]
+    expect rename_species(class, leech.id, "LEECH").status() == 204
+    expect listed_names(class) == ["Algae: Algae", "LEECH: LEECH"]
   })
 }
 
