@@ -121,8 +121,12 @@ test "a teacher who has been shut out can't finish making themselves a pupil's t
 
 data Species { id: Int, stages: List<Int> }
 
+fn post_species(by: TestClient, name: Str, stages: [Str] = []) -> Reply {
+  by.post("/species", json.object().put("name", name).put("stages", stages).finish())
+}
+
 fn add_species(by: TestClient, name: Str, stages: [Str] = []) -> Species {
-  added = by.post("/species", json.object().put("name", name).put("stages", stages).finish())
+  added = post_species(by, name, stages)
   Species {
     id: added.int_at("id"),
     stages: List.filled_by(max(stages.size, 1), at => added.int_at("stages.{at}.id")),
@@ -598,6 +602,101 @@ test "a species and its stage are renamed together or not at all" {
     expect rename_species(class, leech.id, "LEECH").status() == 204
     expect listed_names(class) == ["Algae: Algae", "LEECH: LEECH"]
   })
+}
+
+// The names in a row are twins of one another, and of no other row's.
+const spellings: List<List<Text>> = [
+  ["Algae", "algae"],
+  ["Snail", " SNAIL "],
+  ["Pond snail", "pond Snail"],
+  ["Pondsnail"],
+  ["Éphémère", "e\u{301}phe\u{301}me\u{300}re"],
+  ["Ephemere"],
+]
+
+fn draw_name(edit rng: Rng) -> Text { pick(edit rng, pick(edit rng, spellings)) }
+
+fn has_twins(names: [Text]) -> Bool { spellings.any(row => names.count(name => row.has(name)) > 1) }
+
+fn lists_twins(listed: [ListedSpecies]) -> Bool {
+  has_twins(listed.map(one => copy one.name))
+    or listed.any(one => has_twins(one.stages.map(stage => copy stage.name)))
+}
+
+// A row that was refused has no id, and is never compared with the server's.
+fn added_id(reply: Reply, path: Str) -> Int {
+  if reply.status() == 201 { reply.int_at(path) } else { 0 }
+}
+
+fn ListedSpecies.add_stage(edit self, id: Int, name: Str) {
+  @stages.push(ListedStage { id, species: @id, name, kind: "consumer" })
+}
+
+// Asks the server for a random edit, and makes it in `listed` whether or not it's allowed.
+fn edit_catalog(class: Class, edit listed: List<ListedSpecies>, edit rng: Rng) -> Reply {
+  name = draw_name(edit rng)
+  if rng.below(6) == 0 {
+    stages = List.filled_by(rng.below(4), _ => draw_name(edit rng))
+    reply = post_species(class.ann, name, stages)
+    var added = ListedSpecies { id: added_id(reply, "id"), name, stages: [] }
+    for at, stage in stages { added.add_stage(added_id(reply, "stages.{at}.id"), stage) }
+    if stages.is_empty() { added.add_stage(added_id(reply, "stages.0.id"), name) }
+    listed.push(added)
+    return reply
+  }
+
+  edit species = listed[rng.below(listed.size)]
+  match rng.below(4) {
+    0 => {
+      reply = class.ann.post("/species/{species.id}/stages", named(name))
+      species.add_stage(added_id(reply, "id"), name)
+      reply
+    }
+    1 => {
+      edit stage = species.stages[rng.below(species.stages.size)]
+      stage.name = name
+      rename_stage(class, stage.id, name)
+    }
+    else => {
+      if species.stages is [only] and only.name == species.name { species.stages[0].name = name }
+      species.name = name
+      rename_species(class, species.id, name)
+    }
+  }
+}
+
+test "each edit of the list of species does what a model does, or is refused and saves nothing" (
+  seed: u64,
+) {
+  set_time_limit(10m)
+  with_distinct_ids(() => {
+    class = add_class()
+    _ = remove(class.ann, stock_small_pond(class).0, [])
+    before = pond_work()
+    var rng = random.new(seed), listed = catalog_of(class)
+    for _ in 0..30 {
+      var wanted = copy listed
+      reply = edit_catalog(class, edit wanted, edit rng)
+      if lists_twins(wanted) {
+        expect is_refused(reply, "name_taken")
+      } else {
+        expect reply.status() is 201 | 204
+        listed = wanted
+      }
+
+      expect catalog_of(class) == listed
+    }
+
+    expect pond_work() == before
+  })
+}
+
+fn pond_work() -> List<List<List<Text?>>> {
+  [
+    test_db.rows("select * from link order by id"),
+    test_db.rows("select * from observation order by id"),
+    test_db.rows("select * from experiment order by id"),
+  ]
 }
 
 // ## Generated lessons, against a model
