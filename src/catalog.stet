@@ -93,11 +93,23 @@ fn insert_stage(member: Member, edit tx: Tx, species: Int, name: Str) -> Stage {
 
 fn name_taken() -> error.Error { error.conflict("that name is taken", code: "name_taken") }
 
+data Named is Row { id: Int, name: Text }
+
+fn stages_of(member: Member, edit tx: Tx, species: Int) -> List<Named> {
+  tx.all<Named>("select id, name from {access.stages(member)} where species_id = {species}")
+}
+
+// If its only stage is named after it, that's renamed too.
 fn rename_species(teacher: Teacher, edit tx: Tx, id: Int, new: Naming) {
+  species = access.editable_species(teacher)
+  old_name = error.found(tx.one<Text>("select name from {species} where id = {id}"))
   rename(edit tx, """
-    update {access.editable_species(teacher)}
-    set name = {new.name}, name_key = {unicode.name_key(new.name)} where id = {id}
+    update {species} set name = {new.name}, name_key = {unicode.name_key(new.name)} where id = {id}
     """)
+
+  if stages_of(teacher.member, edit tx, id) is [only] and only.name == old_name {
+    rename_stage(teacher, edit tx, only.id, new)
+  }
 }
 
 fn rename_stage(teacher: Teacher, edit tx: Tx, id: Int, new: Naming) {
