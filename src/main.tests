@@ -57,7 +57,10 @@ fn enrol(by: TestClient, path: Str, name: Str) -> Person {
 data Class { id: Int, teacher: TestClient, ann: TestClient, bo: TestClient }
 
 fn add_class(name: Str = "Year 5") -> Class {
-  id = admin().post("/classes", named(name)).int_at("id")
+  enrol_class(admin().post("/classes", named(name)).int_at("id"), name)
+}
+
+fn enrol_class(id: Int, name: Str) -> Class {
   teacher = enrol(admin(), "/classes/{id}/teachers", "{name} teacher").client
   ann = enrol(teacher, "/pupils", "{name} Ann").client
   bo = enrol(teacher, "/pupils", "{name} Bo").client
@@ -601,6 +604,85 @@ test "a species and its stage are renamed together or not at all" {
     expect listed_names(class) == ["Algae: Algae", "Leech: Leech"]
     expect rename_species(class, leech.id, "LEECH").status() == 204
     expect listed_names(class) == ["Algae: Algae", "LEECH: LEECH"]
+  })
+}
+
+test "a name is used once, whatever its spacing or invisible characters" {
+  with_server(() => {
+    class = add_class()
+    for name in ["Pond snail", "Frog"] { _ = add_species(class.ann, name) }
+    for twin in [
+      "Pond  snail",
+      "Pond\u{a0}snail",
+      "Pond \u{200b} snail",
+      "Frog\u{200b}",
+      "Fr\u{ad}og",
+      "\u{feff}Frog",
+    ] {
+      expect is_refused(post_species(class.bo, twin), "name_taken")
+    }
+
+    expect post_species(class.bo, "Pondsnail").status() == 201
+    expect is_refused(post_species(class.bo, "Newt", ["young adult", "young  adult"]), "name_taken")
+    expect catalog_of(class).map(one => copy one.name) == ["Pond snail", "Frog", "Pondsnail"]
+  })
+}
+
+// Starts on a database from before spacing and invisible characters were ignored, whose keys still
+// have them. Back then a name could also have a control character.
+fn with_stored_twins(scene: fn(Class)) {
+  rows: Sql = `
+    insert into class (name) values ('Year 5');
+    with added as (
+      insert into species (class_id, name, name_key)
+      select 1, name, lower(name)
+      from unnest(array['Frog', U&'Frog\200b', 'Pond  snail', U&'Newt\007f']) name returning *)
+    insert into stage (class_id, species_id, name, name_key, kind)
+    select 1, id, name, name_key, 'consumer' from added order by id;
+    insert into stage (class_id, species_id, name, name_key, kind)
+    select 1, 4, name, name, 'consumer' from unnest(array['young  eft', U&'young\00a0eft']) name
+    `
+  test_db.run(main, database.Migrations.steps[..10], inserts: [rows], () => {
+    scene(enrol_class(1, "Year 5"))
+  })
+}
+
+test "twins that are already stored keep working, and block a new one" {
+  with_stored_twins(class => {
+    listed = catalog_of(class)
+    expect listed.map(one => copy one.name) == ["Frog", "Frog\u{200b}", "Pond  snail", "Newt\u{7f}"]
+    for stage in 1..=6 { expect see(class.ann, stage).status() == 201 }
+
+    // Sending the name that it has already makes no new twin.
+    expect rename_species(class, 2, "Frog\u{200b}").status() == 204
+    expect rename_stage(class, 5, "young  eft").status() == 204
+
+    for refused in [
+      post_species(class.ann, "Pond snail"),
+      post_species(class.ann, "Newt"),
+      class.ann.post("/species/4/stages", named("young eft")),
+      rename_species(class, 1, "Pond snail"),
+      rename_species(class, 1, "FROG"),
+      rename_stage(class, 4, "young eft"),
+      rename_stage(class, 5, "young eft"),
+    ] {
+      expect is_refused(refused, "name_taken")
+    }
+
+    expect catalog_of(class) == listed
+    expect class.ann.post("/species/4/stages", named("adult")).status() == 201
+    expect rename_species(class, 2, "Toad").status() == 204
+    expect listed_names(class)[..2] == ["Frog: Frog", "Toad: Toad"]
+  })
+}
+
+test "a name isn't free until the last of its stored twins has gone" {
+  (first, second) = each((1, 2), (2, 1))
+  with_stored_twins(class => {
+    expect class.teacher.delete("/species/{first}").status() == 204
+    expect is_refused(post_species(class.ann, "Fr\u{ad}og"), "name_taken")
+    expect rename_species(class, second, "Toad").status() == 204
+    expect post_species(class.ann, "Fr\u{ad}og").text_at("name") == "Fr\u{ad}og"
   })
 }
 
