@@ -17,3 +17,6 @@ limits src/main.stet
 
   // Nor can it have them write for it.
   only src/main may use src/catalog.stet, src/observations.stet
+
+  // Names are compared in one way, by names.key.
+  only src/names may use unicode.name_key

@@ -3,7 +3,6 @@
 import error
 import json { Json }
 import sql { Row }
-import unicode
 import server/db { Tx }
 import server/http { Created }
 import server/row_ids { Id }
@@ -59,7 +58,7 @@ data NewSpecies is Json { name: Name, stages: List<Name> = [] }
 fn add_species(member: Member, edit tx: Tx, new: NewSpecies) -> Created<Species> {
   added = tx.execute_one<SpeciesRow>("""
     insert into {access.addable_species(member)} (name, name_key)
-    values ({new.name}, {unicode.name_key(new.name)})
+    values ({new.name}, {names.key(new.name)})
     on conflict (class_id, name_key) do nothing returning id, name
     """)
     else fail name_taken()
@@ -85,7 +84,7 @@ fn check_room(member: Member, edit tx: Tx, new_stages: Int) {
 fn insert_stage(member: Member, edit tx: Tx, species: Int, name: Str) -> Stage {
   tx.execute_one<Stage>("""
     insert into {access.addable_stages(member)} (species_id, name, name_key, kind)
-    values ({species}, {name}, {unicode.name_key(name)}, 'consumer')
+    values ({species}, {name}, {names.key(name)}, 'consumer')
     on conflict (class_id, species_id, name_key) do nothing returning {stage_columns}
     """)
     else fail name_taken()
@@ -104,7 +103,7 @@ fn rename_species(teacher: Teacher, edit tx: Tx, id: Int, new: Naming) {
   species = access.editable_species(teacher)
   old_name = error.found(tx.one<Text>("select name from {species} where id = {id}"))
   rename(edit tx, """
-    update {species} set name = {new.name}, name_key = {unicode.name_key(new.name)} where id = {id}
+    update {species} set name = {new.name}, name_key = {names.key(new.name)} where id = {id}
     """)
 
   if stages_of(teacher.member, edit tx, id) is [only] and only.name == old_name {
@@ -115,7 +114,7 @@ fn rename_species(teacher: Teacher, edit tx: Tx, id: Int, new: Naming) {
 fn rename_stage(teacher: Teacher, edit tx: Tx, id: Int, new: Naming) {
   rename(edit tx, """
     update {access.editable_stages(teacher)}
-    set name = {new.name}, name_key = {unicode.name_key(new.name)} where id = {id}
+    set name = {new.name}, name_key = {names.key(new.name)} where id = {id}
     """)
 }
 

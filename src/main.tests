@@ -628,6 +628,26 @@ test "a name is used once, whatever its spacing or invisible characters" {
   })
 }
 
+test "when several people ask for twin names at once, only one gets theirs" {
+  with_server(() => {
+    class = add_class()
+    newt = add_species(class.ann, "Newt", ["eft"])
+    replies = simulate(only: [], () => tasks.map_index(6, at => match at {
+      0 => post_species(class.ann, "Pond snail")
+      1 => post_species(class.bo, "Pond  snail")
+      2 => rename_species(class, newt.id, "Pond\u{a0}snail")
+      3 => class.ann.post("/species/{newt.id}/stages", named("adult"))
+      4 => class.bo.post("/species/{newt.id}/stages", named("adult\u{200b}"))
+      else => rename_stage(class, newt.stages[0], "ad\u{ad}ult")
+    }))
+
+    for rivals in replies.chunks(3) {
+      expect rivals.count(reply => reply.status() is 201 | 204) == 1
+      expect rivals.count(reply => is_refused(reply, "name_taken")) == 2
+    }
+  })
+}
+
 // Starts on a database from before spacing and invisible characters were ignored, whose keys still
 // have them. Back then a name could also have a control character.
 fn with_stored_twins(scene: fn(Class)) {
@@ -688,11 +708,11 @@ test "a name isn't free until the last of its stored twins has gone" {
 
 // The names in a row are twins of one another, and of no other row's.
 const spellings: List<List<Text>> = [
-  ["Algae", "algae"],
-  ["Snail", " SNAIL "],
-  ["Pond snail", "pond Snail"],
-  ["Pondsnail"],
-  ["Éphémère", "e\u{301}phe\u{301}me\u{300}re"],
+  ["Algae", "algae", "Al\u{ad}gae"],
+  ["Snail", " SNAIL ", "\u{feff} Snail\u{200b}"],
+  ["Pond snail", "pond Snail", "Pond  snail", "Pond\u{a0}snail", "Pond \u{200b}\u{3000}snail"],
+  ["Pondsnail", "Pond\u{200b}snail"],
+  ["Éphémère", "e\u{301}phe\u{301}me\u{300}re", "E\u{34f}\u{301}phémère"],
   ["Ephemere"],
 ]
 

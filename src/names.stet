@@ -14,3 +14,6 @@ fn is_name(text: Str) -> Bool {
 expect is_name("Great pond snail") and is_name("é".repeat(60))
 expect not is_name(each("", " \u{a0}", "two\nlines", "a".repeat(61)))
 expect not is_name(each("\u{200b}", "two\u{2028}lines"))
+
+// Two names are twins, which a reader can't be expected to tell apart, if they have the same key.
+pub fn key(name: Str) -> Text { unicode.name_key(name) }
