@@ -5,6 +5,7 @@ import json { Json }
 import sql { Row }
 import server/db { Tx }
 import server/http { Created }
+import server/row
 import server/row_ids { Id }
 import server/verbs { Verbs }
 import ./access { Bearer, Member, SpeciesTable, Stages, Teacher }
@@ -56,12 +57,11 @@ data NewSpecies is Json { name: Name, stages: List<Name> = [] }
 
 // A species that lists no stages gets one, which has its own name.
 fn add_species(member: Member, edit tx: Tx, new: NewSpecies) -> Created<Species> {
-  added = tx.execute_one<SpeciesRow>("""
+  check_name(edit tx, new.name, "select name from {access.species(member)}")
+  added = row.required(tx.execute_one<SpeciesRow>("""
     insert into {access.addable_species(member)} (name, name_key)
-    values ({new.name}, {names.key(new.name)})
-    on conflict (class_id, name_key) do nothing returning id, name
-    """)
-    else fail name_taken()
+    values ({new.name}, {names.key(new.name)}) returning id, name
+    """))
 
   stage_names: List<Name> = if new.stages.is_empty() { [new.name] } else { new.stages }
   check_room(member, edit tx, stage_names.size)
@@ -74,6 +74,7 @@ data Naming is Json { name: Name }
 fn add_stage(member: Member, edit tx: Tx, id: Int, new: Naming) -> Created<Stage> {
   _ = error.found(tx.one<Int>("select id from {access.species(member)} where id = {id}"))
   check_room(member, edit tx, 1)
+  check_name(edit tx, new.name, "select name from {access.stages(member)} where species_id = {id}")
   Created(insert_stage(member, edit tx, id, new.name))
 }
 
@@ -81,6 +82,7 @@ fn check_room(member: Member, edit tx: Tx, new_stages: Int) {
   Quota.stages.check(edit tx, "select count(*) from {access.stages(member)}", new_stages)
 }
 
+// The unique key refuses twins among a new species' stages.
 fn insert_stage(member: Member, edit tx: Tx, species: Int, name: Str) -> Stage {
   tx.execute_one<Stage>("""
     insert into {access.addable_stages(member)} (species_id, name, name_key, kind)
@@ -90,40 +92,45 @@ fn insert_stage(member: Member, edit tx: Tx, species: Int, name: Str) -> Stage {
     else fail name_taken()
 }
 
-fn name_taken() -> error.Error { error.conflict("that name is taken", code: "name_taken") }
-
-data Named is Row { id: Int, name: Text }
-
-fn stages_of(member: Member, edit tx: Tx, species: Int) -> List<Named> {
-  tx.all<Named>("select id, name from {access.stages(member)} where species_id = {species}")
+// Fails if `name` is the twin of one of `others`. It goes by their names, since an old row's
+// name_key may still have its spacing and invisible characters. The caller has to hold the class's
+// lock.
+fn check_name(edit tx: Tx, name: Str, others: sql.Statement<Text>) {
+  key = names.key(name)
+  if tx.all<Text>(others).any(other => names.key(other) == key) { fail name_taken() }
 }
+
+fn name_taken() -> error.Error { error.conflict("that name is taken", code: "name_taken") }
 
 // If its only stage is named after it, that's renamed too.
 fn rename_species(teacher: Teacher, edit tx: Tx, id: Int, new: Naming) {
   species = access.editable_species(teacher)
   old_name = error.found(tx.one<Text>("select name from {species} where id = {id}"))
-  rename(edit tx, """
-    update {species} set name = {new.name}, name_key = {names.key(new.name)} where id = {id}
-    """)
+  if new.name == old_name { return }  // A stored twin may keep its name.
 
-  if stages_of(teacher.member, edit tx, id) is [only] and only.name == old_name {
-    rename_stage(teacher, edit tx, only.id, new)
-  }
+  check_name(edit tx, new.name, "select name from {species} where id <> {id}")
+  tx.must_change(
+    "update {species} set name = {new.name}, name_key = {names.key(new.name)} where id = {id}"
+  )
+
+  stages = access.stages(teacher.member)
+  own = tx.all<Stage>("select {stage_columns} from {stages} where species_id = {id}")
+  if own is [only] and only.name == old_name { rename_stage(teacher, edit tx, only.id.value, new) }
 }
 
 fn rename_stage(teacher: Teacher, edit tx: Tx, id: Int, new: Naming) {
-  rename(edit tx, """
-    update {access.editable_stages(teacher)}
-    set name = {new.name}, name_key = {names.key(new.name)} where id = {id}
-    """)
-}
+  stages = access.editable_stages(teacher)
+  stage = error.found(tx.one<Stage>("select {stage_columns} from {stages} where id = {id}"))
+  if new.name == stage.name { return }  // A stored twin may keep its name.
 
-fn rename(edit tx: Tx, update: sql.Statement) {
-  changed = tx.try_execute(update) catch error.Error { cause: :duplicate(_), .. } {
-    fail name_taken()
-  }
-
-  if changed == 0 { fail error.not_found() }
+  check_name(
+    edit tx,
+    new.name,
+    "select name from {stages} where species_id = {stage.species} and id <> {id}",
+  )
+  tx.must_change(
+    "update {stages} set name = {new.name}, name_key = {names.key(new.name)} where id = {id}"
+  )
 }
 
 data Marking is Json { kind: Kind }
