@@ -235,6 +235,28 @@ test "pupils record what they find, and only of their own class's stages" {
   })
 }
 
+fn see_with_note(by: TestClient, eater: Int, food: Int, note: Str) -> Reply {
+  seen = json.object().put("season", "spring").put("stage", eater).put("eating", food)
+  by.post("/observations", seen.put("note", note).finish())
+}
+
+test "a note that has a NUL or is too long is refused by name, and nothing is added" {
+  with_server(() => {
+    class = add_class()
+    (snail, algae) = (add_stage(class, "Snail"), add_stage(class, "Algae"))
+    for (note, why) in [
+      ("a".repeat(1_001), "note: must have at most 1000 characters"),
+      ("a\u{0}b", "note: can't have a NUL character"),
+    ] {
+      refused = see_with_note(class.ann, snail, algae, note)
+      expect refused.status() == 400 and refused.text_at("error") == why
+      expect refused.text_at("field") == "note"
+    }
+
+    for list in ["/observations", "/links"] { expect class.ann.get(list).int_at("items.size") == 0 }
+  })
+}
+
 test "only a teacher decides on a link, and seeing it again doesn't undo that" {
   with_server(() => {
     class = add_class()
