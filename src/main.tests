@@ -1043,6 +1043,43 @@ test "each route keeps classes apart, and a pupil can't do a teacher's job" {
   access_test.run(with_distinct_ids, set_up_class, read_rows: test_db.rows)
 }
 
+// Sends `text` in each field that saves what someone typed, and returns the fields and the replies.
+fn send_in_each_field(class: Class, snail: Species, text: Str) -> List<(Text, Reply)> {
+  stage = snail.stages[0]
+  [
+    ("name", admin().post("/classes", named(text))),
+    ("name", admin().post("/classes/{class.id}/teachers", named(text))),
+    ("name", class.teacher.post("/pupils", named(text))),
+    ("name", post_species(class.ann, text)),
+    ("stages[0]", post_species(class.ann, "Newt", [text])),
+    ("name", class.ann.post("/species/{snail.id}/stages", named(text))),
+    ("name", rename_species(class, snail.id, "2{text}")),
+    ("name", rename_stage(class, stage, "2{text}")),
+    ("note", see_with_note(class.ann, stage, stage, text)),
+  ]
+}
+
+table Piece    | text: Str {
+  letter       | "a"
+  nul          | "\u{0}"
+  control      | "\u{1}"
+  line_break   | "\n"
+  escape       | `\u0000`
+  noncharacter | "\u{ffff}"
+  emoji        | "🐸"
+}
+
+test "any text is saved, or else refused by its field's name" (pieces: List<Piece>) {
+  text = pieces.map(piece => piece.text).join("")
+  with_server(() => {
+    class = add_class()
+    for (field, reply) in send_in_each_field(class, add_species(class.ann, "Snail"), text) {
+      if reply.status() is 201 | 204 { continue }
+      expect reply.status() == 400 and reply.text_at("field") == field
+    }
+  })
+}
+
 // ## Requests that are under way
 
 // The method and a path of each route that takes a teacher's or a pupil's token.
