@@ -23,7 +23,9 @@ pub fn add_routes(edit router: http.Router<Bearer>) {
 
 // ## Observations
 
-type Note = Text where it.char_count() <= 1_000
+// Postgres can't store a NUL.
+type Note = Text
+  where it.char_count() <= 1_000, not it.contains("\u{0}"), "can't have a NUL character"
 
 data NewObservation is Json { season: Season, stage: Int, eating: Int? = none, note: Note = "" }
 
