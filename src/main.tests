@@ -1096,7 +1096,9 @@ fn class_routes() -> List<(Text, Text)> {
 
 // Until `scene` ends, a request that saves an observation has to wait, with its class's lock held.
 fn with_observations_held_up(scene: fn()) {
-  with db.Pool = db.new_pool(), db.Db = test_db.of_scene() {
+  var patient = test_db.of_scene()
+  patient.idle_transaction_timeout = none
+  with db.Pool = db.new_pool(), db.Db = patient {
     db.transaction_no_retry(tx => {
       _ = tx.execute_and_count("lock table observation in exclusive mode")
       scene()
@@ -1192,6 +1194,32 @@ test "a pupil who floods the class has only four requests ahead of a classmate" 
       () => after(400ms, () => see(class.bo, snail)),
     )
     expect statuses.all(status => status == 201) and late.int_at("id") == 5
+  })
+}
+
+fn is_busy(reply: Reply) -> Bool {
+  reply.status() == 503 and reply.text_at("code") == "busy" and reply.header("retry-after") == "5"
+}
+
+test "an observation whose turn hasn't come in 30 seconds gets `busy`, and can be sent again" {
+  with_server(() => {
+    class = add_class()
+    (pupils, snail) = (add_pupils(class, 4), add_stage(class, "Snail"))
+    newt = add_stage(class, "Newt")
+    (_, ahead, fifth) = tasks.all(
+      () => with_observations_held_up(() => wait(35s)),
+      () => tasks.map(
+        pupils,
+        pupil => after(200ms, () => see(pupil.client.with_timeout(2m), snail)),
+      ),
+      () => after(2s, () => see(class.ann.with_timeout(2m), newt)),
+    )
+    expect is_busy(fifth)
+    expect ahead.all(reply => reply.status() == 201)
+    expect class.bo.get("/observations?stage={newt}").int_at("items.size") == 0
+
+    expect see(class.ann, newt).status() == 201
+    expect class.bo.get("/observations?stage={newt}").int_at("items.size") == 1
   })
 }
 
