@@ -1223,6 +1223,46 @@ test "an observation whose turn hasn't come in 30 seconds gets `busy`, and can b
   })
 }
 
+// One person sends these a second apart, so the later ones wait in their own queue first.
+test "on every route, a pupil or a teacher waits 30 seconds in all, and then nothing is saved" {
+  (is_teacher, is_behind_own) = (each(false, true), each(false, true))
+  with_server(() => {
+    class = add_class()
+    snail = stock_small_pond(class).1.stages[0]
+    colleague = enrol(admin(), "/classes/{class.id}/teachers", "Mr Reed").client
+    (waiter, other) = if is_teacher { (class.teacher, colleague) } else { (class.ann, class.bo) }
+    holder = if is_behind_own { waiter } else { other }
+    (routes, before) = (class_routes(), class_records())
+    _ = tasks.all(
+      () => with_observations_held_up(() => tasks.each_index(routes.size, at => {
+        _ = tasks.sleep(1s * (at + 1))
+        (method, path) = routes[at]
+        sent_at = Clock.monotonic()
+        expect is_busy(waiter.with_timeout(2m).call(method, path, named("Too late")))
+        expect 30s <= Clock.monotonic() - sent_at < 30.5s
+      })),
+      () => tasks.map_index(4, _ => after(200ms, () => see(holder.with_timeout(2m), snail))),
+    )
+
+    // Only the four observations that were ahead have been added.
+    var now = class_records()
+    expect now[3].split_off(before[3].size).size == 4 and now == before
+  })
+}
+
+test "a request whose turn comes just within 30 seconds is served" {
+  with_server(() => {
+    class = add_class()
+    snail = add_stage(class, "Snail")
+    (_, _, fifth) = tasks.all(
+      () => with_observations_held_up(() => wait(31.5s)),
+      () => tasks.map_index(4, _ => after(200ms, () => see(class.bo.with_timeout(2m), snail))),
+      () => after(2s, () => see(class.ann.with_timeout(2m), snail)),
+    )
+    expect fifth.status() == 201
+  })
+}
+
 test "while the database is down, calls are refused and nobody is signed out" {
   with_server(() => {
     class = add_class()
