@@ -41,4 +41,5 @@ None.
 - A class has at most 200 pupils, 500 life stages and 10,000 links, and a person at most 2,000 observations and 500 experiments. One more gets 409 `quota`.
 - One pupil may add all of a class's stages, since a teacher can delete them.
 - There's no limit on stored bytes, or on writes a day.
-- Four requests from a class's pupils run at once on each server, and four from its teachers. The rest wait their turn, and get 503 `busy` if it hasn't come in 30 seconds.
+- Four requests from a class's pupils run at once on each server, and four from its teachers. The rest wait their turn, and get 503 `busy` with a Retry-After header if it hasn't come in 30 seconds.
+- A request has 60 seconds in all, including that wait.

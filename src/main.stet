@@ -39,7 +39,12 @@ fn main() {
     fail config.invalid("ADMIN_TOKEN", "it's under 16 bytes, so it could be guessed")
   }
 
-  http_config = http.Config { max_body: 65_536, staff_role: access.admin_rank }
+  http_config = http.Config {
+    max_body: 65_536,
+    staff_role: access.admin_rank,
+    // This includes the wait for a turn, and has to outlast it, or nobody would be told `busy`.
+    time_limit: turns.longest_wait + 30s,
+  }
 
   // Check the settings first, since a migration can't be undone.
   http_config.validate(host)

@@ -21,15 +21,21 @@ pub ByClass is http.Order<Bearer> {
     arrived.read_body(steps, @max_body)
 
     // No one person can fill the class's queue. Teachers don't wait behind their pupils.
-    in_turn("person {bearer.id}", () => {
-      in_turn("class {bearer.class_id} {bearer.role}", () => arrived.run(steps, route))
+    deadline = Clock.monotonic() + longest_wait
+    in_turn("person {bearer.id}", deadline, () => {
+      in_turn("class {bearer.class_id} {bearer.role}", deadline, () => arrived.run(steps, route))
     })
   }
 }
 
 const most_at_once = 4
+pub const longest_wait = 30s
 
-fn in_turn(queue: Str, run: fn() -> http.Response fails error.Error) -> http.Response {
-  slots.run_when_free(queue, () => most_at_once, 30s, run)
+fn in_turn(
+  queue: Str,
+  deadline: MonotonicTime,
+  run: fn() -> http.Response fails error.Error,
+) -> http.Response {
+  slots.run_when_free(queue, () => most_at_once, deadline - Clock.monotonic(), run)
     else fail error.with_retry_after(error.unavailable(code: "busy"), 5s)
 }
