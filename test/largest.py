@@ -9,6 +9,20 @@ def longest_name(number):
     return f"{number:03}" + "\N{FROG FACE}" * 57
 
 
+def rename(teacher, path):
+    assert call(teacher, "PUT", path, {"name": longest_name(0)}, 409)["code"] == "name_taken"
+    call(teacher, "PUT", path, {"name": longest_name(STAGES)}, 204)
+
+
+def fill_one_species():
+    """A stage's name is compared with those of all the others in its species."""
+    class_id = post(ADMIN, "/classes", {"name": "Year 6"})["id"]
+    teacher = post(ADMIN, f"/classes/{class_id}/teachers", {"name": "Mr Rush"})["token"]
+    path = f"/species/{post(teacher, '/species', {'name': longest_name(0)})['id']}/stages"
+    stages = [post(teacher, path, {"name": longest_name(n)})["id"] for n in range(1, STAGES)]
+    rename(teacher, f"/stages/{stages[-1]}/name")
+
+
 def fill_and_read():
     class_id = post(ADMIN, "/classes", {"name": "Year 5"})["id"]
     teacher = post(ADMIN, f"/classes/{class_id}/teachers", {"name": "Ms Reed"})["token"]
@@ -19,6 +33,7 @@ def fill_and_read():
     species = [post(pupils[0], "/species", {"name": longest_name(n)}) for n in range(STAGES)]
     expect_quota(pupils[0], "/species", {"name": "One more"})
     assert len(call(teacher, "GET", "/species")["species"]) == STAGES
+    rename(teacher, f"/species/{species[-1]['id']}/name")
     stages = [one["stages"][0]["id"] for one in species]
     call(teacher, "PUT", f"/stages/{stages[0]}/kind", {"kind": "producer"}, 204)
 
@@ -62,4 +77,9 @@ def fill_and_read():
     expect_quota(pupils[-1], "/experiments", experiment)
 
 
-run(fill_and_read)
+def fill_both():
+    fill_and_read()
+    fill_one_species()
+
+
+run(fill_both)
