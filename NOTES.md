@@ -20,7 +20,7 @@ None.
 ## Other rules
 - A species that lists no life stages gets one, with its own name. Its last stage can't be deleted.
 - When a species has just one stage, and that has exactly the species' old name, renaming the species renames the stage too. No other stage is renamed, and renaming a stage never renames its species.
-- A name is one line of 1 to 60 characters, with no control characters and at least one that shows. A note has at most 1,000 characters, and no NUL. Refusing either names its field.
+- A name is one line of 1 to 60 characters, with no control characters and at least one that shows. A note has at most 1,000 characters, and no NUL. One that breaks these rules gets 400, with its `field`.
 - A name is kept as typed. When names are compared, case, invisible characters and the spaces around them don't count, and any run of spaces, of any kind, counts as one space. A twin gets 409 `name_taken`.
 - Twins that are already stored stay and keep working, and each blocks a new twin. One can be renamed to a free name or to exactly the name that it has, but not to another spelling of its twin's.
 - The mark of a producer or a basic food is on a life stage, and holds in every season. A marked stage stays fed even if it also eats.

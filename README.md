@@ -89,5 +89,7 @@ The rest is only tested:
 - Which rows are read for a season, and so that only its approved links feed anyone. Also saving an outcome and reading it back, writing and reading a page's `next` cursor, the names and kinds in a season's web, and each reply's JSON. Generated lessons go through the server and Postgres, and their webs, chains and experiments are compared with a slow model.
 - That no reply depends on what's in a classmate's experiment, or in another class's work. Ids do show how many rows were added elsewhere (NOTES.md).
 - That experiments leave the records as they were, who may do what on each route, pupils writing at the same time, retries, a database outage, and a class with the most stages, links and observations that it may have.
+- That twin names are refused, even beside stored twins or when they're sent at once, and that correcting a name changes only the right names. Generated edits of the list of species are compared with a model, and names are compared with each of Unicode's spaces and invisible characters in them.
+- That a refused edit or observation saves nothing, and that refusing a badly formed name or note names its field.
 - That a replaced token stops a request that's under way, on every route.
-- That a busy class doesn't keep another waiting, and one pupil can't block their classmates.
+- That a busy class doesn't keep another waiting, and one pupil can't block their classmates. That a request whose turn hasn't come in 30 seconds gets 503 `busy` and saves nothing, on each of a class's routes.
