@@ -159,6 +159,7 @@ Stages is tables.OfTenant {
   Tenant = ClassKind
   name = "stage"
   tenant_column = "class_id"
+  mentions = ["grows_from"]
 }
 
 pub Stages is row_ids.Table {
@@ -178,9 +179,9 @@ pub fn editable_species(teacher: Teacher) -> sql.Writable<SpeciesTable> {
 
 pub fn stages(member: Member) -> sql.Rows<Stages> { Stages.readable(member.class) }
 
-// A pupil can't write a stage that's marked as a basic food.
+// A pupil can't write a stage that's marked with another kind, or joined.
 pub fn addable_stages(member: Member) -> sql.Writable<Stages> {
-  Stages.writable(member.class).restrict_to("kind = 'consumer'")
+  Stages.writable(member.class).restrict_to("kind = 'consumer' and grows_from is null")
 }
 
 pub fn editable_stages(teacher: Teacher) -> sql.Writable<Stages> {

@@ -1,5 +1,5 @@
 // The class's list of species and their life stages. Anyone in the class adds to it, and a teacher
-// corrects it and marks the basic foods.
+// corrects it, marks each stage's kind and joins stages into life cycles.
 import error
 import json { Json }
 import sql { Row }
@@ -20,6 +20,8 @@ pub fn add_routes(edit router: http.Router<Bearer>) {
   router.change("POST /species/:id/stages", add_stage)
   router.change("PUT /stages/:id/name", rename_stage)
   router.change("PUT /stages/:id/kind", mark_stage)
+  router.change("PUT /stages/:id/grows_from", set_join)
+  router.change("DELETE /stages/:id/grows_from", clear_join)
   router.change("DELETE /stages/:id", delete_stage)
 }
 
@@ -34,12 +36,12 @@ pub table Kind | is_basic: Bool {
 pub Kind is Json
 pub Kind is Row
 
-data Stage is Json, Row { id: Id<Stages>, species: Int, name: Text, kind: Kind }
+data Stage is Json, Row { id: Id<Stages>, species: Int, name: Text, kind: Kind, grows_from: Int? }
 data Species is Json { id: Id<SpeciesTable>, name: Text, stages: List<Stage> }
 data SpeciesRow is Row { id: Id<SpeciesTable>, name: Text }
 data SpeciesList is Json { species: List<Species> }
 
-const stage_columns: Sql = "id, species_id as species, name, kind"
+const stage_columns: Sql = "id, species_id as species, name, kind, grows_from"
 
 fn list_species(member: Member, edit tx: Tx) -> SpeciesList {
   found = tx.all<SpeciesRow>("select id, name from {access.species(member)} order by id")
@@ -139,20 +141,46 @@ fn mark_stage(teacher: Teacher, edit tx: Tx, id: Int, new: Marking) {
   tx.must_change("update {access.editable_stages(teacher)} set kind = {new.kind} where id = {id}")
 }
 
+data Joining is Json { stage: Int }
+
+fn set_join(teacher: Teacher, edit tx: Tx, id: Int, new: Joining) {
+  if not other_stages(teacher, edit tx, id).has(new.stage) {
+    fail error.with_field(error.bad_request("isn't another stage of the same species"), "stage")
+  }
+
+  stages = access.editable_stages(teacher)
+  tx.must_change("update {stages} set grows_from = {new.stage} where id = {id}")
+}
+
+fn clear_join(teacher: Teacher, edit tx: Tx, id: Int) {
+  tx.must_change("update {access.editable_stages(teacher)} set grows_from = null where id = {id}")
+}
+
+// Returns the ids of the rest of a stage's species. Fails with 404 if there's no such stage.
+fn other_stages(teacher: Teacher, edit tx: Tx, id: Int) -> List<Int> {
+  stages = access.stages(teacher.member)
+  species = error.found(tx.one<Int>("select species_id from {stages} where id = {id}"))
+  tx.all<Int>("select id from {stages} where species_id = {species} and id <> {id}")
+}
+
 // Its stages go with it.
 fn delete_species(teacher: Teacher, edit tx: Tx, id: Int) {
   delete_unobserved(edit tx, "delete from {access.editable_species(teacher)} where id = {id}")
 }
 
 fn delete_stage(teacher: Teacher, edit tx: Tx, id: Int) {
-  stages = access.editable_stages(teacher)
-  species = error.found(tx.one<Int>("select species_id from {stages} where id = {id}"))
-  others = tx.all<Int>("select id from {stages} where species_id = {species} and id <> {id}")
-  if others.is_empty() {
+  if other_stages(teacher, edit tx, id).is_empty() {
     fail error.conflict("a species needs a life stage", code: "last_stage")
   }
 
+  stages = access.editable_stages(teacher)
   delete_unobserved(edit tx, "delete from {stages} where id = {id}")
+
+  // This comes second so that an observed stage is refused as `observed`. Failing undoes the
+  // delete.
+  if tx.one<Int>("select id from {stages} where grows_from = {id} limit 1") is not none {
+    fail error.conflict("another stage grows from it", code: "in_life_cycle")
+  }
 }
 
 // The foreign keys refuse to delete a stage that an observation or a link names.

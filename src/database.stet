@@ -114,5 +114,17 @@ pub Migrations is db.Schema {
         """,
     ),
     db_rules.on_update("experiment_is_final", "experiment", "false"),
+    // The key is only checked at the commit, so that deleting a stage can tell a join from an
+    // observation.
+    db.step(
+      "add_stage_grows_from",
+      """
+        alter table stage
+          add column grows_from bigint check (grows_from <> id),
+          add unique (class_id, species_id, id),
+          add foreign key (class_id, species_id, grows_from)
+            references stage (class_id, species_id, id) deferrable initially deferred
+        """,
+    ),
   ]
 }

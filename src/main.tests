@@ -554,7 +554,7 @@ test "an experiment is kept as it was run, for its author and the teacher" {
 
 // ## Names
 
-data ListedStage is Json { id: Int, species: Int, name: Text, kind: Text }
+data ListedStage is Json { id: Int, species: Int, name: Text, kind: Text, grows_from: Int? = none }
 data ListedSpecies is Json { id: Int, name: Text, stages: List<ListedStage> }
 
 fn catalog_of(class: Class) -> List<ListedSpecies> {
@@ -823,6 +823,154 @@ fn pond_work() -> List<List<List<Text?>>> {
   ]
 }
 
+// ## Life cycles
+
+fn join(by: TestClient, stage: Int, earlier: Int) -> Reply {
+  by.put("/stages/{stage}/grows_from", json.object().put("stage", earlier).finish())
+}
+
+fn unjoin(by: TestClient, stage: Int) -> Int { by.delete("/stages/{stage}/grows_from").status() }
+
+// Each is a stage and the one that it grows from.
+fn listed_joins(class: Class) -> List<(Int, Int)> {
+  catalog_of(class).flat_map(one => {
+    one.stages.filter_map(stage => stage.grows_from.map(earlier => (stage.id, earlier)))
+  })
+}
+
+data LivingPond {
+  algae: Species,
+  midge: Species,
+  frog: Species,
+  newt: Species,
+  larva: Int,
+  pupa: Int,
+  adult_midge: Int,
+  spawn: Int,
+  tadpole: Int,
+  adult_frog: Int,
+}
+
+// Midges grow in a line, and frogs in a circle. Nobody has seen a pupa.
+fn stock_living_pond(class: Class) -> LivingPond {
+  (algae, leaves) = (add_species(class.ann, "Algae"), add_stage(class, "Dead leaves"))
+  midge = add_species(class.ann, "Midge", ["larva", "pupa", "adult midge"])
+  frog = add_species(class.ann, "Frog", ["spawn", "tadpole", "adult frog"])
+  (newt, snake) = (add_species(class.ann, "Newt"), add_stage(class, "Snake"))
+  [larva, pupa, adult_midge] = midge.stages else panic("it has three stages")
+  [spawn, tadpole, adult_frog] = frog.stages else panic("it has three stages")
+  _ = mark(class.teacher, algae.stages[0], "producer")
+  _ = mark(class.teacher, leaves, "basic_food")
+  for (eater, food) in [
+    (larva, leaves),
+    (tadpole, algae.stages[0]),
+    (adult_frog, adult_midge),
+    (newt.stages[0], spawn),
+    (snake, adult_frog),
+  ] {
+    add_link(class, eater, food)
+  }
+
+  for (stage, earlier) in [
+    (pupa, larva),
+    (adult_midge, pupa),
+    (tadpole, spawn),
+    (adult_frog, tadpole),
+    (spawn, adult_frog),
+  ] {
+    expect join(class.teacher, stage, earlier).status() == 204
+  }
+
+  LivingPond { algae, midge, frog, newt, larva, pupa, adult_midge, spawn, tadpole, adult_frog }
+}
+
+fn with_living_pond(scene: fn(Class, LivingPond)) {
+  with_server(() => {
+    class = add_class()
+    scene(class, stock_living_pond(class))
+  })
+}
+
+test "a teacher sets, replaces and clears the one stage that another grows from" {
+  with_server(() => {
+    class = add_class()
+    _ = add_species(class.ann, "Newt", ["egg", "eft", "adult"])
+    for stage in [2, 3] { expect join(class.teacher, stage, 1).status() == 204 }
+    expect listed_joins(class) == [(2, 1), (3, 1)]
+    expect join(class.teacher, 3, 2).status() == 204
+    for _ in 0..2 { expect unjoin(class.teacher, 2) == 204 }
+
+    expect class.bo.get("/species").json_at("species.0.stages")
+      == `[{"id":1,"species":1,"name":"egg","kind":"consumer"},`
+        + `{"id":2,"species":1,"name":"eft","kind":"consumer"},`
+        + `{"id":3,"species":1,"name":"adult","kind":"consumer","grows_from":2}]`
+  })
+}
+
+test "a stage only grows from another of its species, and only its own teacher says so" {
+  with_living_pond((class, pond) => {
+    other = add_class("Year 6")
+    (stranger, before) = (add_stage(other, "Frog"), class_records())
+    for earlier in [
+      "{pond.tadpole}",
+      "{pond.larva}",
+      "{stranger}",
+      "99",
+      "1.5",
+      "null",
+      `"spawn"`,
+    ] {
+      refused = class.teacher.put("/stages/{pond.tadpole}/grows_from", `{"stage":` + earlier + "}")
+      expect refused.status() == 400 and refused.text_at("field") == "stage"
+    }
+
+    expect class.teacher.put("/stages/{pond.tadpole}/grows_from", `{}`).text_at("field") == "stage"
+    for (by, status) in [(class.ann, 403), (other.teacher, 404)] {
+      expect join(by, pond.tadpole, pond.adult_frog).status() == status
+      expect unjoin(by, pond.tadpole) == status
+    }
+
+    expect class_records() == before
+  })
+}
+
+test "a stage that another grows from can't be deleted, but its whole species can" {
+  with_living_pond((class, pond) => {
+    before = class_records()
+    expect is_refused(class.teacher.delete("/stages/{pond.pupa}"), "in_life_cycle")
+    for seen in [pond.larva, pond.spawn] {
+      expect is_refused(class.teacher.delete("/stages/{seen}"), "observed")
+    }
+
+    expect class_records() == before
+    expect join(class.teacher, pond.adult_midge, pond.larva).status() == 204
+    expect class.teacher.delete("/stages/{pond.pupa}").status() == 204
+
+    toad = add_species(class.ann, "Toad", ["spawn", "adult"])
+    for at, stage in toad.stages {
+      expect join(class.teacher, stage, toad.stages[1 - at]).status() == 204
+    }
+
+    expect class.teacher.delete("/species/{toad.id}").status() == 204
+  })
+}
+
+test "a stage that's joined to as it's deleted ends up joined or gone" {
+  with_server(() => {
+    class = add_class()
+    _ = add_species(class.ann, "Newt", ["eft", "adult"])
+    statuses = simulate(
+      only: [],
+      () => tasks.all(
+        () => join(class.teacher, 2, 1).status(),
+        () => class.teacher.delete("/stages/1").status(),
+      ),
+    )
+
+    expect statuses == if listed_joins(class).is_empty() { (400, 204) } else { (204, 409) }
+  })
+}
+
 // ## Generated lessons, against a model
 
 const lesson_seasons: List<Text> = ["spring", "spring", "spring", "winter"]
@@ -973,6 +1121,15 @@ test "the database refuses a species with no stage, and a change to an experimen
   })
 }
 
+test "the database refuses a join to anything but another stage of the species" {
+  with_living_pond((_, pond) => {
+    for earlier in [pond.tadpole, pond.larva, 99, pond.adult_frog] {
+      answer = try_to_commit("update stage set grows_from = {earlier} where id = {pond.tadpole}")
+      expect (answer == "saved") == (earlier == pond.adult_frog)
+    }
+  })
+}
+
 test "a link that's seen again as its last observation is deleted still has an observation" {
   with_server(() => {
     class = add_class()
@@ -1010,6 +1167,7 @@ fn set_up_class(name: Str) -> Customer {
   frog = add_species(class.ann, "{name} frog", ["{name} tadpole", "{name} adult", "{name} spawn"])
   _ = add_species(class.bo, "{name} newt")
   _ = mark(class.teacher, algae.stages[0], "producer")
+  _ = join(class.teacher, frog.stages[2], frog.stages[1])
   for eater in frog.stages[..2] { add_link(class, eater, algae.stages[0]) }
   for by in [class.ann, class.teacher] { _ = remove(by, algae, frog.stages[..1]) }
   for season in ["summer", "autumn", "winter"] {
@@ -1031,6 +1189,7 @@ fn set_up_class(name: Str) -> Customer {
     never_changes: [
       ([class.ann, class.bo], "select * from link where status <> 'pending'"),
       ([class.ann, class.bo], "select * from stage where kind <> 'consumer'"),
+      ([class.ann, class.bo], "select * from stage where grows_from is not null"),
       ([class.ann, class.bo], "select id, name, role, token_hash::text from person"),
     ],
     refused: [(class.ann, "PUT DELETE /*")],
