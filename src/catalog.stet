@@ -26,11 +26,12 @@ pub fn add_routes(edit router: http.Router<Bearer>) {
 }
 
 // A producer makes its own food. A basic food is anything else that needs none, such as dead
-// leaves.
+// leaves. A stage that doesn't feed, such as spawn, lives on what an earlier stage ate.
 pub table Kind | is_basic: Bool {
   consumer     | false
   producer     | true
   basic_food   | true
+  non_feeding  | false
 }
 
 pub Kind is Json
@@ -138,6 +139,13 @@ fn rename_stage(teacher: Teacher, edit tx: Tx, id: Int, new: Naming) {
 data Marking is Json { kind: Kind }
 
 fn mark_stage(teacher: Teacher, edit tx: Tx, id: Int, new: Marking) {
+  if new.kind is :non_feeding {
+    meals = access.links(teacher.member).where("eater_id = {id} and status = 'approved'")
+    if tx.one<Int>("select id from {meals} limit 1") is not none {
+      fail error.conflict("it's the eater in an approved link", code: "does_not_feed")
+    }
+  }
+
   tx.must_change("update {access.editable_stages(teacher)} set kind = {new.kind} where id = {id}")
 }
 

@@ -126,5 +126,25 @@ pub Migrations is db.Schema {
             references stage (class_id, species_id, id) deferrable initially deferred
         """,
     ),
+    db.step(
+      "add_non_feeding_kind",
+      """
+        alter table stage
+          drop constraint stage_kind_check,
+          add constraint stage_kind_check
+            check (kind in ('consumer', 'producer', 'basic_food', 'non_feeding'))
+        """,
+    ),
+    // Reading a season's web relies on this, to tell growing from eating.
+    db_rules.always(
+      "non_feeding_never_eats",
+      "stage",
+      """
+        kind <> 'non_feeding' or not exists (
+          select 1 from link
+          where link.class_id = stage.class_id and link.eater_id = stage.id
+            and link.status = 'approved')
+        """,
+    ),
   ]
 }

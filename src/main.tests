@@ -136,9 +136,11 @@ fn add_species(by: TestClient, name: Str, stages: [Str] = []) -> Species {
   }
 }
 
-fn mark(by: TestClient, stage: Int, kind: Str) -> Int {
-  by.put("/stages/{stage}/kind", json.object().put("kind", kind).finish()).status()
+fn put_kind(by: TestClient, stage: Int, kind: Str) -> Reply {
+  by.put("/stages/{stage}/kind", json.object().put("kind", kind).finish())
 }
+
+fn mark(by: TestClient, stage: Int, kind: Str) -> Int { put_kind(by, stage, kind).status() }
 
 test "a species has separate life stages, or one with its own name" {
   with_server(() => {
@@ -209,9 +211,11 @@ fn see_eating(by: TestClient, eater: Int, food: Int, season: Str = "spring") -> 
   by.post("/observations", seen.finish())
 }
 
-fn review(by: TestClient, link: Int, status: Str) -> Int {
-  by.put("/links/{link}/status", json.object().put("status", status).finish()).status()
+fn put_status(by: TestClient, link: Int, status: Str) -> Reply {
+  by.put("/links/{link}/status", json.object().put("status", status).finish())
 }
+
+fn review(by: TestClient, link: Int, status: Str) -> Int { put_status(by, link, status).status() }
 
 fn add_stage(class: Class, name: Str) -> Int { add_species(class.ann, name).stages[0] }
 
@@ -881,6 +885,10 @@ fn stock_living_pond(class: Class) -> LivingPond {
     expect join(class.teacher, stage, earlier).status() == 204
   }
 
+  for stage in [pupa, adult_midge, spawn] {
+    expect mark(class.teacher, stage, "non_feeding") == 204
+  }
+
   LivingPond { algae, midge, frog, newt, larva, pupa, adult_midge, spawn, tadpole, adult_frog }
 }
 
@@ -968,6 +976,53 @@ test "a stage that's joined to as it's deleted ends up joined or gone" {
     )
 
     expect statuses == if listed_joins(class).is_empty() { (400, 204) } else { (204, 409) }
+  })
+}
+
+test "a stage that doesn't feed may be seen eating, but that link can't be approved" {
+  with_living_pond((class, pond) => {
+    expect see_eating(class.bo, pond.adult_midge, pond.algae.stages[0]).status() == 201
+    (link, before) = (class.bo.get("/links?status=pending").int_at("items.0.id"), class_records())
+    expect is_refused(put_status(class.teacher, link, "approved"), "does_not_feed")
+    expect review(add_class("Year 6").teacher, link, "approved") == 404
+    expect class_records() == before
+    for status in ["rejected", "pending"] { expect review(class.teacher, link, status) == 204 }
+
+    expect mark(class.teacher, pond.adult_midge, "consumer") == 204
+    expect review(class.teacher, link, "approved") == 204
+  })
+}
+
+test "the eater of an approved link, in any season, can't be marked as not feeding" {
+  with_living_pond((class, pond) => {
+    leech = add_stage(class, "Leech")
+    add_link(class, leech, pond.tadpole, "winter")
+    (other, before) = (add_class("Year 6"), class_records())
+    for eater in [pond.tadpole, leech] {
+      expect is_refused(put_kind(class.teacher, eater, "non_feeding"), "does_not_feed")
+      expect mark(other.teacher, eater, "non_feeding") == 404
+    }
+
+    expect class_records() == before
+    link = class.bo.get("/links?season=winter").int_at("items.0.id")
+    expect review(class.teacher, link, each("pending", "rejected")) == 204
+    expect mark(class.teacher, leech, "non_feeding") == 204
+  })
+}
+
+test "if a link is approved as its eater is marked as not feeding, just one of the two is done" {
+  with_server(() => {
+    class = add_class()
+    colleague = enrol(admin(), "/classes/{class.id}/teachers", "Mr Reed").client
+    midge = add_stage(class, "Midge")
+    _ = see_eating(class.ann, midge, add_stage(class, "Algae"))
+    replies = simulate(only: [], () => tasks.map_index(2, at => match at {
+      0 => put_status(class.teacher, 1, "approved")
+      else => put_kind(colleague, midge, "non_feeding")
+    }))
+
+    expect replies.count(reply => reply.status() == 204) == 1
+    expect replies.count(reply => is_refused(reply, "does_not_feed")) == 1
   })
 }
 
@@ -1126,6 +1181,18 @@ test "the database refuses a join to anything but another stage of the species" 
     for earlier in [pond.tadpole, pond.larva, 99, pond.adult_frog] {
       answer = try_to_commit("update stage set grows_from = {earlier} where id = {pond.tadpole}")
       expect (answer == "saved") == (earlier == pond.adult_frog)
+    }
+  })
+}
+
+test "the database refuses an approved link whose eater doesn't feed" {
+  with_living_pond((class, pond) => {
+    _ = see_eating(class.bo, pond.adult_midge, pond.algae.stages[0], "winter")
+    for refused in [
+      try_to_commit("update link set status = 'approved' where season = 'winter'"),
+      try_to_commit("update stage set kind = 'non_feeding' where id = {pond.tadpole}"),
+    ] {
+      expect refused == "it broke the rule non_feeding_never_eats"
     }
   })
 }

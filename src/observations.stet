@@ -150,5 +150,15 @@ data Review is Json { status: Status }
 
 fn review_link(teacher: Teacher, edit tx: Tx, id: Int, review: Review) {
   links = access.editable_links(teacher)
+  if review.status is :approved {
+    non_feeding_eater = tx.one<Int>("""
+      select stage.id from {links} join {access.stages(teacher.member)} on stage.id = link.eater_id
+      where link.id = {id} and stage.kind = 'non_feeding'
+      """)
+    if non_feeding_eater is not none {
+      fail error.conflict("its eater is a stage that doesn't feed", code: "does_not_feed")
+    }
+  }
+
   tx.must_change("update {links} set status = {review.status} where id = {id}")
 }
