@@ -6,7 +6,7 @@ import ./food_web { Web }
 import ./sample_webs { all_paths, slow_waves, web_of, whole_chains }
 
 pub data Label is Json { id: Int, species_name: Text, name: Text }
-pub data Stage { label: Label, species: Int, kind: Text = "consumer" }
+pub data Stage { label: Label, species: Int, kind: Text = "consumer", grows_from: Int? = none }
 pub data Sighting { id: Int, season: Text, stage: Int, eating: Int? }
 pub data Link { id: Int, season: Text, eater: Int, food: Int, status: Text = "pending" }
 
@@ -21,6 +21,17 @@ pub data Records {
   links: List<Link> = [],
 }
 
+// The other stages that are met going back along the joins, nearest first.
+fn Records.stages_before(self, stage: Stage) -> List<Stage> {
+  var met: List<Stage> = [stage]
+  for _ in @stages {
+    id = met[met.size - 1].grows_from
+    met.extend(@stages.filter(other => other.label.id == id))
+  }
+
+  met.filter(other => other != stage)
+}
+
 // `stages` has the stage at each of the web's positions.
 pub data Season { name: Text, stages: List<Stage>, web: Web }
 
@@ -33,8 +44,10 @@ pub fn Records.season(self, name: Str) -> Season {
 
   var basic = List<Int>(), pairs = List<(Int, Int)>()
   for at, eater in stages {
-    if eater.kind != "consumer" { basic.push(at) }
+    if eater.kind is "producer" | "basic_food" { basic.push(at) }
+    feeders = @stages_before(eater).filter(other => other.kind != "non_feeding")
     for food_at, food in stages {
+      if eater.kind == "non_feeding" and feeders.first() == food { pairs.push((at, food_at)) }
       if links.any(link => link.eater == eater.label.id and link.food == food.label.id) {
         pairs.push((at, food_at))
       }
@@ -59,6 +72,7 @@ data ShownStage is Json {
   name: Text,
   kind: Text,
   foods: List<Int>,
+  lives_on: Int?,
   is_fed: Bool,
   shortest_chain: List<Int>?,
 }
@@ -69,22 +83,35 @@ pub fn Season.expect_web(self, by: TestClient) {
     label: Label { id: one.id, species_name: one.species_name, name: one.name },
     species: one.species,
     kind: one.kind,
-  }) == @stages
+  }) == @stages.map(stage => Stage { ..stage, grows_from: none })
 
   paths = all_paths(@web, [])
   for at, one in shown {
     chains = paths.filter(path => path.last() == at).map(path => @ids(path))
-    expect one.foods == @ids(@web.stages[at].foods)
+    sources = @ids(@web.stages[at].foods)
+    if one.kind == "non_feeding" {
+      expect one.foods.is_empty() and one.lives_on == sources.first()
+      expect one.is_fed == shown.any(other => other.id == one.lives_on and other.is_fed)
+    } else {
+      expect one.foods == sources and one.lives_on is none
+    }
+
     expect one.is_fed == not chains.is_empty()
     expect one.shortest_chain?.size == chains.map(chain => chain.size).min()
     if one.shortest_chain is some(chain) { expect chains.has(chain) }
   }
 }
 
-data ChainPage is Json { items: List<List<Label>>, next: Text? }
+data Entry is Json { id: Int, species_name: Text, name: Text, grown: Bool? }
+data ChainPage is Json { items: List<List<Entry>>, next: Text? }
+
+fn Stage.entry(self) -> Entry {
+  grown = if @kind == "non_feeding" { some(true) } else { none }
+  Entry { id: @label.id, species_name: @label.species_name, name: @label.name, grown }
+}
 
 pub fn Season.expect_chains(self, by: TestClient, limit: Int) {
-  expected = whole_chains(@web).map(chain => @labels(chain))
+  expected = whole_chains(@web).map(chain => chain.map(at => @stages[at].entry()))
   var done = 0, after = ""
   loop {
     reply = by.get("/seasons/{@name}/chains?limit={limit}&after={after}")

@@ -1,6 +1,8 @@
 // One season's food web, and who is fed in it. Here a life stage is known by its position in the
 // web. A chain lists stages from a basic food upward, each eaten by the next.
 
+// A stage that doesn't feed has the one that it lives on as its only food, since that step counts
+// like a link in every chain, loop and wave.
 pub data Stage { is_basic: Bool, foods: List<Int> }
 
 pub data Web { stages: List<Stage> }

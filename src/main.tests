@@ -1026,6 +1026,91 @@ test "if a link is approved as its eater is marked as not feeding, just one of t
   })
 }
 
+data WebStage is Json { name: Text, lives_on: Int?, is_fed: Bool }
+
+fn web_stages(class: Class, season: Str = "spring") -> List<WebStage> {
+  json.decode<List<WebStage>>(class.bo.get("/seasons/{season}/web").json_at("stages"))
+}
+
+fn unfed_names(class: Class, season: Str = "spring") -> Text {
+  web_stages(class, season)
+    .filter(stage => not stage.is_fed)
+    .map(stage => copy stage.name)
+    .join(", ")
+}
+
+data ChainEntry is Json { name: Text, grown: Bool = false }
+
+fn spring_chains(class: Class) -> List<Text> {
+  items = class.bo.get("/seasons/spring/chains").json_at("items")
+  json.decode<List<List<ChainEntry>>>(items).map(chain => {
+    chain.map(entry => entry.name + if entry.grown { " (grown)" } else { "" }).join(", ")
+  })
+}
+
+test "a stage that doesn't feed lives on the first one back that does" {
+  with_living_pond((class, pond) => {
+    web = class.bo.get("/seasons/spring/web")
+    expect web.int_at("stages.size") == 9 and unfed_names(class) == "" and not web.contains("pupa")
+    expect web.json_at("stages.3")
+      == `{"id":5,"species":3,"species_name":"Midge","name":"adult midge","kind":"non_feeding",`
+        + `"foods":[],"lives_on":3,"is_fed":true,"shortest_chain":[2,3,5]}`
+    expect web.int_at("stages.4.id") == pond.spawn
+      and web.int_at("stages.4.lives_on") == pond.adult_frog
+
+    expect spring_chains(class) == [
+      "Algae, tadpole",
+      "Dead leaves, larva, adult midge (grown), adult frog, spawn (grown), Newt",
+      "Dead leaves, larva, adult midge (grown), adult frog, Snake",
+    ]
+    chains = class.bo.get("/seasons/spring/chains")
+    expect chains.json_at("items.1.1") == `{"id":3,"species_name":"Midge","name":"larva"}`
+    expect chains.json_at("items.1.2")
+      == `{"id":5,"species_name":"Midge","name":"adult midge","grown":true}`
+  })
+}
+
+test "a larva that's only fed in spring doesn't support a summer adult" {
+  with_living_pond((class, pond) => {
+    add_link(class, pond.adult_frog, pond.adult_midge, "summer")
+    expect web_stages(class, "summer") == [
+      WebStage { name: "adult midge", lives_on: none, is_fed: false },
+      WebStage { name: "adult frog", lives_on: none, is_fed: false },
+    ]
+
+    _ = see(class.ann, pond.larva, "summer")
+    expect web_stages(class, "summer")[1].lives_on == pond.larva
+    expect unfed_names(class, "summer") == "larva, adult midge, adult frog"
+  })
+}
+
+// The larva eats spawn in place of dead leaves.
+fn close_the_circle(class: Class, pond: LivingPond) {
+  expect review(class.teacher, 1, "rejected") == 204
+  add_link(class, pond.larva, pond.spawn)
+}
+
+test "a circle of eating and growing doesn't feed itself" {
+  with_living_pond((class, pond) => {
+    close_the_circle(class, pond)
+    expect unfed_names(class) == "larva, adult midge, spawn, adult frog, Newt, Snake"
+  })
+}
+
+test "a stage that doesn't feed is unfed if none before it does" {
+  is_circle = each(false, true)
+  with_living_pond((class, pond) => {
+    expect unjoin(class.teacher, pond.pupa) == 204
+    if is_circle {
+      expect join(class.teacher, pond.pupa, pond.adult_midge).status() == 204
+    }
+
+    _ = see(class.ann, pond.pupa)
+    expect unfed_names(class) == "pupa, adult midge, spawn, adult frog, Newt, Snake"
+    expect web_stages(class).filter_map(stage => stage.lives_on) == [pond.adult_frog]
+  })
+}
+
 // ## Generated lessons, against a model
 
 const lesson_seasons: List<Text> = ["spring", "spring", "spring", "winter"]
@@ -1041,9 +1126,10 @@ fn list_species(class: Class) -> Records {
     records.stages.push(class_model.Stage { label, species: added.id })
   }
 
-  for young in copy records.stages[1..4] {
-    id = class.bo.post("/species/{young.species}/stages", named("adult")).int_at("id")
-    label = class_model.Label { ..young.label, id, name: "adult" }
+  for (at, name) in [(1, "adult"), (2, "adult"), (3, "adult"), (1, "spawn"), (1, "froglet")] {
+    young = records.stages[at]
+    id = class.bo.post("/species/{young.species}/stages", named(name)).int_at("id")
+    label = class_model.Label { ..young.label, id, name }
     records.stages.push(class_model.Stage { label, species: young.species })
   }
 
@@ -1051,13 +1137,48 @@ fn list_species(class: Class) -> Records {
 }
 
 fn mark_in_both(class: Class, edit records: Records, at: Int, kind: Str) {
-  expect mark(class.teacher, records.stages[at].label.id, kind) == 204
+  id = records.stages[at].label.id
+  reply = put_kind(class.teacher, id, kind)
+  if kind == "non_feeding"
+      and records.links.any(link => link.eater == id and link.status == "approved") {
+    expect is_refused(reply, "does_not_feed")
+    return
+  }
+
+  expect reply.status() == 204
   records.stages[at].kind = kind
 }
 
-fn review_in_both(class: Class, edit link: class_model.Link, status: Str) {
-  expect review(class.teacher, link.id, status) == 204
-  link.status = status
+fn review_in_both(class: Class, edit records: Records, at: Int, status: Str) {
+  link = records.links[at]
+  reply = put_status(class.teacher, link.id, status)
+  if status == "approved"
+      and records.stages.any(
+        stage => stage.label.id == link.eater and stage.kind == "non_feeding"
+      ) {
+    expect is_refused(reply, "does_not_feed")
+    return
+  }
+
+  expect reply.status() == 204
+  records.links[at].status = status
+}
+
+// Joins a random stage to one of its species, or clears its join if it draws itself. Some are also
+// marked as not feeding.
+fn edit_life_cycle(class: Class, edit records: Records, edit rng: Rng) {
+  at = 1 + rng.below(records.stages.size - 1)  // The first is the lesson's producer.
+  if rng.below(4) == 0 { mark_in_both(class, edit records, at, "non_feeding") }
+
+  (id, species) = (records.stages[at].label.id, records.stages[at].species)
+  earlier = pick(edit rng, records.stages.filter(other => other.species == species)).label.id
+  if earlier == id {
+    expect unjoin(class.teacher, id) == 204
+    records.stages[at].grows_from = none
+  } else {
+    expect join(class.teacher, id, earlier).status() == 204
+    records.stages[at].grows_from = earlier
+  }
 }
 
 // Takes one random step, on the server and in the model. Most steps add an approved link, so that
@@ -1075,7 +1196,7 @@ fn take_step(class: Class, edit records: Records, edit rng: Rng) {
     }
     2 => if not records.links.is_empty() {
       status = pick(edit rng, ["pending", "approved", "rejected"])
-      review_in_both(class, edit records.links[rng.below(records.links.size)], status)
+      review_in_both(class, edit records, rng.below(records.links.size), status)
     }
     3 => if not records.sightings.is_empty() {
       gone = records.sightings.remove(rng.below(records.sightings.size))
@@ -1090,9 +1211,10 @@ fn take_step(class: Class, edit records: Records, edit rng: Rng) {
       if records.links.any(link => seen.is_of(link)) { return }
 
       link_id = class.teacher.get("/links").int_at("items.{records.links.size}.id")
-      var link = class_model.Link { id: link_id, season, eater: stage, food }
-      if rng.below(5) > 0 { review_in_both(class, edit link, "approved") }
-      records.links.push(link)
+      records.links.push(class_model.Link { id: link_id, season, eater: stage, food })
+      if rng.below(5) > 0 {
+        review_in_both(class, edit records, records.links.size - 1, "approved")
+      }
     }
   }
 }
@@ -1118,8 +1240,10 @@ test "webs, chains and experiments match a model of the class's records" (seed: 
     class = add_class()
     var rng = random.new(seed), records = list_species(class)
     mark_in_both(class, edit records, 0, "producer")
+    life_cycle_edits = pick(edit rng, [0, 6, 12, 12])  // Some classes never use life cycles.
     for _ in 0..3 {
-      for _ in 0..14 { take_step(class, edit records, edit rng) }
+      for _ in 0..life_cycle_edits { edit_life_cycle(class, edit records, edit rng) }
+      for _ in 0..20 { take_step(class, edit records, edit rng) }
       for season in ["spring", "winter"] { expect_replies(class, records, season, edit rng) }
     }
   })

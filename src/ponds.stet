@@ -5,6 +5,7 @@ import server/db { Tx }
 import ./access { Member }
 import ./catalog { Kind }
 import ./food_web { Web }
+import ./life_cycles { Joins }
 import ./seasons { Season }
 
 // A life stage, as a reply names it.
@@ -23,6 +24,7 @@ pub fn are_in_order(residents: [Resident]) -> Bool {
 }
 
 data Link is Row { eater_id: Int, food_id: Int }
+data Listed is Row { id: Int, kind: Kind, grows_from: Int? }
 
 // A stage is in the pond if it was observed in that season, or an approved link has it as food.
 // Every link's eater was observed, by the database's rule link_was_observed.
@@ -39,21 +41,31 @@ pub fn load(member: Member, edit tx: Tx, season: Season) -> Pond {
     order by stage.id
     """)
 
-  pond_of(residents, links)
+  // Joins hold in every season, so these are all of the class's stages.
+  stages = tx.all<Listed>("select id, kind, grows_from from {access.stages(member)}")
+  joined = stages.filter_map(stage => stage.grows_from.map(earlier => (stage.id, earlier)))
+  feeding = stages.filter(stage => stage.kind is not :non_feeding).map(stage => stage.id)
+  pond_of(residents, links, Joins { grows_from: Map.of_pairs(joined) }, Set.of(feeding))
 }
 
-fn pond_of(take residents: List<Resident>, links: [Link]) -> Pond {
+fn pond_of(take residents: List<Resident>, links: [Link], joins: Joins, feeding: Set<Int>) -> Pond {
   require are_in_order(residents)
   claim result.residents == residents
   claim every at, resident in residents {
     result.web.stages[at].is_basic == (resident.kind is :producer | :basic_food)
   }
 
-  // The web has these links, the right way round, and no others.
+  // The web has these links, the right way round, and no others. A stage that doesn't feed has no
+  // link, and lives on the first one back that does feed.
   claim every at, eater in residents {
     every food_at, food in residents {
-      result.web.stages[at].foods.has(food_at)
-        == links.has(Link { eater_id: eater.label.id, food_id: food.label.id })
+      is_in_web = result.web.stages[at].foods.has(food_at)
+      is_link = links.has(Link { eater_id: eater.label.id, food_id: food.label.id })
+      if eater.kind is :non_feeding {
+        not is_link and is_in_web == joins.is_first_back(eater.label.id, feeding, food.label.id)
+      } else {
+        is_in_web == is_link
+      }
     }
   }
 
@@ -78,7 +90,14 @@ fn pond_of(take residents: List<Resident>, links: [Link]) -> Pond {
 
     eater = positions.get(link.eater_id) else panic("a link's eater has been observed")
     food = positions.get(link.food_id) else panic("an approved link's food is a resident")
+    if residents[eater].kind is :non_feeding { panic("an approved link's eater feeds") }
     stages[eater].foods.push(food)
+  }
+
+  for at, resident in residents {
+    if resident.kind is not :non_feeding { continue }
+    source_id = joins.first_back(resident.label.id, feeding) else continue
+    if positions.get(source_id) is some(source) { stages[at].foods.push(source) }
   }
 
   Pond { residents, web: Web { stages } }

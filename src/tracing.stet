@@ -7,7 +7,7 @@ import server/verbs { Verbs }
 import ./access { Bearer, Member }
 import ./catalog { Kind }
 import ./chains
-import ./ponds { Label, Pond }
+import ./ponds { Pond, Resident }
 import ./seasons { Season }
 
 pub fn add_routes(edit router: http.Router<Bearer>) {
@@ -22,6 +22,7 @@ data StageView is Json {
   name: Text,
   kind: Kind,
   foods: List<Int>,
+  lives_on: Int?,
   is_fed: Bool,
   shortest_chain: List<Int>?,
 }
@@ -41,24 +42,59 @@ fn stage_views(pond: Pond) -> List<StageView> {
   claim result.size == pond.residents.size
   claim every at, shown in result {
     shown.id == pond.residents[at].label.id
-      and shown.foods == pond.ids(pond.web.stages[at].foods)
       and shown.is_fed == pond.web.is_fed(at, [])
       and shown.shortest_chain == pond.web.trace([])[at].map(chain => pond.ids(chain))
+  }
+
+  // What a stage lives on is never shown as its food.
+  claim every at, shown in result {
+    sources = pond.ids(pond.web.stages[at].foods)
+    if pond.residents[at].kind is :non_feeding {
+      shown.foods.is_empty() and shown.lives_on == sources.first()
+    } else {
+      shown.foods == sources and shown.lives_on is none
+    }
   }
 
   shortest = pond.web.trace([])
   List.filled_by(pond.residents.size, at => {
     resident = pond.residents[at]
+    (sources, feeds) = (pond.ids(pond.web.stages[at].foods), resident.kind is not :non_feeding)
     StageView {
       id: resident.label.id,
       species: resident.species_id,
       species_name: resident.label.species_name,
       name: resident.label.name,
       kind: resident.kind,
-      foods: pond.ids(pond.web.stages[at].foods),
+      foods: if feeds { sources } else { [] },
+      lives_on: if feeds { none } else { sources.first() },
       is_fed: shortest[at] is not none,
       shortest_chain: shortest[at].map(chain => pond.ids(chain)),
     }
+  })
+}
+
+// `grown` is true if it lives on the entry before it, and is otherwise left out.
+data ChainEntry is Json { id: Int, species_name: Text, name: Text, grown: Bool? }
+
+spec fn are_entries_of(pond: Pond, entries: [ChainEntry], chain: [Int]) -> Bool {
+  entries.size == chain.size and every index, at in chain {
+    entry = entries[index]
+    0 <= at < pond.residents.size
+      and entry.id == pond.residents[at].label.id
+      and entry.species_name == pond.residents[at].label.species_name
+      and entry.name == pond.residents[at].label.name
+      and entry.grown == if pond.residents[at].kind is :non_feeding { some(true) } else { none }
+  }
+}
+
+fn entries_of(pond: Pond, chain: [Int]) -> List<ChainEntry> {
+  claim are_entries_of(pond, result, chain)
+
+  chain.map(at => {
+    Resident { label, kind, .. } = pond.residents[at]
+    grown = if kind is :non_feeding { some(true) } else { none }
+    ChainEntry { id: label.id, species_name: label.species_name, name: label.name, grown }
   })
 }
 
@@ -70,12 +106,12 @@ fn list_chains(
   edit tx: Tx,
   season: Season,
   paging: ChainPaging,
-) -> Page<List<Label>> {
+) -> Page<List<ChainEntry>> {
   claim before ponds.load(_, _, loaded) { loaded == season }
   claim if succeeds {
     last ponds.load(_, _, _) returned pond and every shown in result.items {
       any chain: List<Int> {
-        chains.is_whole(pond.web, chain) and pond.are_names_of(shown, chain)
+        chains.is_whole(pond.web, chain) and are_entries_of(pond, shown, chain)
       }
     }
   }
@@ -96,7 +132,7 @@ fn list_chains(
       and web == pond.web
       and limit == paging.limit
       and result.items.size == page.chains.size
-      and (every at, shown in result.items { pond.are_names_of(shown, page.chains[at]) })
+      and (every at, shown in result.items { are_entries_of(pond, shown, page.chains[at]) })
       and (result.next is not none) == page.has_more
       and if page.has_more {
         page.chains.last() is some(chain) and result.next == cursor_of(pond, chain)
@@ -108,7 +144,7 @@ fn list_chains(
   page = chains.page_after(pond.web, previous, paging.limit)
   last = if page.has_more { page.chains.last() } else { none }
   Page {
-    items: page.chains.map(chain => pond.labels(chain)),
+    items: page.chains.map(chain => entries_of(pond, chain)),
     next: last.map(chain => cursor_of(pond, chain)),
   }
 }
