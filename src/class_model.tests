@@ -3,7 +3,7 @@
 import json { Json }
 import server/scenarios { Reply, TestClient }
 import ./food_web { Web }
-import ./sample_webs { all_paths, slow_waves, web_of, whole_chains }
+import ./sample_webs { all_paths, slow_generations, slow_waves, web_of, whole_chains }
 
 pub data Label is Json { id: Int, species_name: Text, name: Text }
 pub data Stage { label: Label, species: Int, kind: Text = "consumer", grows_from: Int? = none }
@@ -32,8 +32,8 @@ fn Records.stages_before(self, stage: Stage) -> List<Stage> {
   met.filter(other => other != stage)
 }
 
-// `stages` has the stage at each of the web's positions.
-pub data Season { name: Text, stages: List<Stage>, web: Web }
+// `stages` has the stage at each of the web's positions, and `earlier` has its earlier stage's.
+pub data Season { name: Text, stages: List<Stage>, web: Web, earlier: List<Int?> }
 
 pub fn Records.season(self, name: Str) -> Season {
   links = @links.filter(link => link.season == name and link.status == "approved")
@@ -54,7 +54,14 @@ pub fn Records.season(self, name: Str) -> Season {
     }
   }
 
-  Season { name, web: web_of(stages.size, basic, pairs), stages }
+  web = web_of(stages.size, basic, pairs)
+  paths = all_paths(web, [])
+  earlier = stages.map(stage => {
+    present = @stages_before(stage).filter_map(other => stages.find(other))
+    present.first_where(at => paths.any(path => path.has(at)))
+  })
+
+  Season { name, stages, web, earlier }
 }
 
 fn Season.labels(self, positions: [Int]) -> List<Label> {
@@ -123,7 +130,7 @@ pub fn Season.expect_chains(self, by: TestClient, limit: Int) {
   }
 }
 
-data Wave is Json { wave: Int, lost: List<Label> }
+data Wave is Json { wave: Int, cause: Text, lost: List<Label> }
 data Marks is Json { right: List<Label>, wrong: List<Label>, missed: List<Label> }
 
 data Outcome is Json {
@@ -134,7 +141,7 @@ data Outcome is Json {
 }
 
 // Checks the reply to an experiment, whose prediction has stages' ids.
-pub fn Season.expect_outcome(self, reply: Reply, species: Int, prediction: [Int]) {
+pub fn Season.expect_outcome(self, reply: Reply, species: Int, prediction: [Int], span: Str) {
   removed = @positions().filter(at => @stages[at].species == species)
   others = @positions().filter(at => not removed.has(at))
   if removed.is_empty() or not prediction.all(id => @ids(others).has(id)) {
@@ -144,11 +151,17 @@ pub fn Season.expect_outcome(self, reply: Reply, species: Int, prediction: [Int]
   }
 
   guesses = Set.of(prediction).keys().flat_map(id => others.filter(at => @ids([at]) == [id]))
-  (waves, paths) = (slow_waves(@web, removed), all_paths(@web, []))
-  lost = waves.flat_map(wave => copy wave)
+  var waves = slow_generations(@web, @earlier, removed)
+  if span == "now" { waves.truncate(slow_waves(@web, removed).size) }
+  (lost, paths) = (waves.flat_map(wave => copy wave.1), all_paths(@web, []))
+  expect reply.text_at("span") == span
   expect json.decode<Outcome>(reply.json_at("outcome")) == Outcome {
     removed: @labels(removed),
-    waves: List.filled_by(waves.size, at => Wave { wave: at + 1, lost: @labels(waves[at]) }),
+    waves: List.filled_by(waves.size, at => Wave {
+      wave: at + 1,
+      cause: waves[at].0,
+      lost: @labels(waves[at].1),
+    }),
     already_unfed: @labels(others.filter(at => not paths.any(path => path.has(at)))),
     prediction: Marks {
       right: @labels(guesses.filter(at => lost.has(at))),

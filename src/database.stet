@@ -146,5 +146,12 @@ pub Migrations is db.Schema {
             and link.status = 'approved')
         """,
     ),
+    db.step(
+      "add_experiment_span",
+      """
+        alter table experiment
+          add column span text not null default 'now' check (span in ('now', 'generations'))
+        """,
+    ),
   ]
 }

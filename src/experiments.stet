@@ -10,6 +10,7 @@ import server/row
 import server/row_ids { Id }
 import server/verbs { Verbs }
 import ./access { Bearer, Experiments, Member, Teacher }
+import ./generations { Span }
 import ./outcomes { Outcome }
 import ./ponds
 import ./quotas { Quota }
@@ -23,12 +24,18 @@ pub fn add_routes(edit router: http.Router<Bearer>) {
 }
 
 // The prediction has to be sent, even if it's that nothing will be lost.
-data NewExperiment is Json { season: Season, species: Int, prediction: List<Int> }
+data NewExperiment is Json {
+  season: Season,
+  span: Span = :now,
+  species: Int,
+  prediction: List<Int>,
+}
 
 data Experiment is Json, Row {
   id: Id<Experiments>,
   author: Int,
   season: Season,
+  span: Span,
   run_at: Moment,
   outcome: json.AsText<Outcome>,
 }
@@ -36,24 +43,26 @@ data Experiment is Json, Row {
 // The names in an outcome are part of the experiment's own row.
 Experiment is row_ids.Searchable { skip outcome }
 
-const experiment_columns: Sql = "id, author_id as author, season, run_at, outcome"
+const experiment_columns: Sql = "id, author_id as author, season, span, run_at, outcome"
 
 fn add_experiment(member: Member, edit tx: Tx, new: NewExperiment) -> Created<Experiment> {
   // It's the experiment that was asked for, on that season's web.
   claim before ponds.load(_, _, season) { season == new.season }
-  claim before outcomes.run(pond, species, prediction) {
+  claim before outcomes.run(pond, species, prediction, span) {
     species == new.species
       and prediction == new.prediction
+      and span == new.span
       and last ponds.load(_, _, _) returned loaded
       and loaded == pond
   }
 
   own = access.own_experiments(member)
   Quota.experiments.check(edit tx, "select count(*) from {own}")
-  outcome = outcomes.run(ponds.load(member, edit tx, new.season), new.species, new.prediction)
+  pond = ponds.load(member, edit tx, new.season)
+  outcome = outcomes.run(pond, new.species, new.prediction, new.span)
   Created(row.required(tx.execute_one<Experiment>("""
-    insert into {own} (season, outcome) values ({new.season}, {json.AsText(outcome)})
-    returning {experiment_columns}
+    insert into {own} (season, span, outcome)
+    values ({new.season}, {new.span}, {json.AsText(outcome)}) returning {experiment_columns}
     """)))
 }
 
@@ -66,6 +75,7 @@ data Summary is Json {
   id: Id<Experiments>,
   author: Int,
   season: Season,
+  span: Span,
   run_at: Moment,
   species_name: Text,
   right: Int,
@@ -79,6 +89,7 @@ fn Experiment.summary(self) -> Summary {
     id: @id,
     author: @author,
     season: @season,
+    span: @span,
     run_at: @run_at,
     species_name: outcome.removed[0].species_name,
     right: outcome.prediction.right.size,

@@ -444,6 +444,17 @@ fn remove(by: TestClient, species: Species, prediction: [Int], season: Str = "sp
   by.post("/experiments", body.finish())
 }
 
+fn remove_for(
+  span: Str,
+  by: TestClient,
+  species: Species,
+  prediction: [Int] = [],
+  season: Str = "spring",
+) -> Reply {
+  body = json.object().put("season", season).put("span", span).put("species", species.id)
+  by.post("/experiments", body.put("prediction", prediction).finish())
+}
+
 fn waves_in(reply: Reply) -> List<Text> {
   List.filled_by(reply.int_at("outcome.waves.size"), at => {
     expect reply.int_at("outcome.waves.{at}.wave") == at + 1
@@ -1111,6 +1122,145 @@ test "a stage that doesn't feed is unfed if none before it does" {
   })
 }
 
+// ## Looking further ahead
+
+// Each is like "hunger: spawn, Snake".
+fn caused_waves(reply: Reply) -> List<Text> {
+  waves = waves_in(reply)
+  List.filled_by(waves.size, at => "{reply.text_at("outcome.waves.{at}.cause")}: {waves[at]}")
+}
+
+fn marks_in(reply: Reply) -> List<Text> {
+  ["right", "wrong", "missed"].map(list => names_at(reply, "outcome.prediction.{list}"))
+}
+
+test "losing midges starves the frogs now, and leaves no tadpoles later" {
+  with_living_pond((class, pond) => {
+    (guesses, before) = ([pond.adult_frog, pond.tadpole], class_records())
+    now = remove(class.ann, pond.midge, guesses)
+    expect caused_waves(now) == ["hunger: adult frog", "hunger: spawn, Snake", "hunger: Newt"]
+    expect marks_in(now) == ["adult frog", "tadpole", "spawn, Snake, Newt"]
+
+    later = remove_for("generations", class.ann, pond.midge, guesses)
+    expect caused_waves(later) == caused_waves(now) + ["no_young: tadpole"]
+    expect marks_in(later) == ["adult frog, tadpole", "", "spawn, Snake, Newt"]
+    expect class_records() == before
+
+    for at, (ran, span) in [(now, "now"), (later, "generations")] {
+      expect ran.text_at("span") == span
+      expect class.ann.get("/experiments/{ran.int_at("id")}").body == ran.body
+      expect class.ann.get("/experiments").text_at("items.{at}.span") == span
+    }
+  })
+}
+
+const waves_without_algae: List<Text> = [
+  "hunger: tadpole",
+  "no_young: adult frog",
+  "hunger: spawn, Snake",
+  "hunger: Newt",
+]
+
+test "frogs don't outlive their tadpoles, and a later join or kind alters no saved experiment" {
+  with_living_pond((class, pond) => {
+    expect caused_waves(remove_for("now", class.ann, pond.algae)) == ["hunger: tadpole"]
+    ran = remove_for("generations", class.ann, pond.algae)
+    expect caused_waves(ran) == waves_without_algae
+
+    expect unjoin(class.teacher, pond.adult_frog) == 204
+    expect caused_waves(remove_for("generations", class.ann, pond.algae)) == ["hunger: tadpole"]
+    expect mark(class.teacher, pond.spawn, "consumer") == 204
+    expect class.ann.get("/experiments/{ran.int_at("id")}").body == ran.body
+  })
+}
+
+test "a stage whose young were all unfed to begin with isn't lost for want of them" {
+  with_living_pond((class, pond) => {
+    close_the_circle(class, pond)
+    expect caused_waves(remove_for("generations", class.ann, pond.newt)).is_empty()
+
+    ran = remove_for("generations", class.ann, pond.algae)
+    expect caused_waves(ran) == ["hunger: tadpole"]
+    expect names_at(ran, "outcome.already_unfed")
+      == "larva, adult midge, spawn, adult frog, Newt, Snake"
+  })
+}
+
+test "an absent or unfed stage is passed over, and even a basic food needs its earlier stage" {
+  with_living_pond((class, pond) => {
+    froglet = class.ann.post("/species/{pond.frog.id}/stages", named("froglet")).int_at("id")
+    expect join(class.teacher, froglet, pond.tadpole).status() == 204
+    expect join(class.teacher, pond.adult_frog, froglet).status() == 204
+    expect caused_waves(remove_for("generations", class.ann, pond.algae)) == waves_without_algae
+
+    _ = see(class.ann, froglet)
+    ran = remove_for("generations", class.ann, pond.algae)
+    expect caused_waves(ran) == waves_without_algae
+    expect names_at(ran, "outcome.already_unfed") == "froglet"
+
+    expect mark(class.teacher, pond.spawn, "basic_food") == 204
+    expect caused_waves(remove_for("generations", class.ann, pond.algae)) == [
+      "hunger: tadpole",
+      "no_young: adult frog",
+      "hunger: Snake",
+      "no_young: spawn",
+      "hunger: Newt",
+    ]
+  })
+}
+
+test "any other span is refused by name" {
+  with_living_pond((class, _) => {
+    for span in [`"year"`, `"Now"`, `""`, "1", "null", "[]", `{"year":1}`] {
+      refused = class.ann.post(
+        "/experiments",
+        `{"season":"spring","species":1,"prediction":[],"span":` + span + "}",
+      )
+      expect refused.status() == 400 and refused.text_at("field") == "span"
+    }
+
+    expect class.teacher.get("/experiments").int_at("items.size") == 0
+  })
+}
+
+test "a database from before life cycles reads as it did, with the span `now` and cause `hunger`" {
+  rows: Sql = `
+    insert into class (name) values ('Year 5');
+    insert into person (class_id, name, role, token_hash) values (1, 'Cy', 'pupil', 'hash');
+    with added as (
+      insert into species (class_id, name, name_key)
+      values (1, 'Algae', 'algae'), (1, 'Frog', 'frog'))
+    insert into stage (class_id, species_id, name, name_key, kind)
+    values (1, 1, 'Algae', 'algae', 'producer'), (1, 2, 'tadpole', 'tadpole', 'consumer'),
+      (1, 2, 'spawn', 'spawn', 'consumer');
+    with added as (
+      insert into link (class_id, season, eater_id, food_id, status)
+      values (1, 'spring', 2, 1, 'approved'))
+    insert into observation (class_id, observer_id, season, stage_id, food_id, note)
+    values (1, 1, 'spring', 2, 1, ''), (1, 1, 'spring', 3, null, '');
+    insert into experiment (class_id, author_id, season, outcome) values (1, 1, 'spring', '{
+      "removed": [{"id": 1, "species_name": "Algae", "name": "Algae"}],
+      "waves": [{"wave": 1, "lost": [{"id": 2, "species_name": "Frog", "name": "tadpole"}]}],
+      "already_unfed": [{"id": 3, "species_name": "Frog", "name": "spawn"}],
+      "prediction": {
+        "right": [{"id": 2, "species_name": "Frog", "name": "tadpole"}], "wrong": [], "missed": []}}')
+    `
+  test_db.run(main, database.Migrations.steps[..10], inserts: [rows], () => {
+    class = enrol_class(1, "Year 5")
+    expect not class.ann.get("/species").contains("grows_from")
+    expect spring_chains(class) == ["Algae, tadpole"] and unfed_names(class) == "spawn"
+    expect not class.ann.get("/seasons/spring/web").contains("lives_on")
+
+    saved = class.teacher.get("/experiments/1")
+    expect saved.text_at("span") == "now" and caused_waves(saved) == ["hunger: tadpole"]
+    expect class.teacher.get("/experiments").text_at("items.0.span") == "now"
+    for span in ["now", "generations"] {
+      ran = remove_for(span, class.ann, Species { id: 1, stages: [1] }, [2])
+      expect ran.json_at("outcome") == saved.json_at("outcome")
+    }
+  })
+}
+
 // ## Generated lessons, against a model
 
 const lesson_seasons: List<Text> = ["spring", "spring", "spring", "winter"]
@@ -1225,8 +1375,11 @@ fn expect_replies(class: Class, records: Records, season_name: Str, edit rng: Rn
   season.expect_chains(class.bo, limit: 1 + rng.below(9))
   for young in records.stages[..5] {
     prediction = List.filled_by(rng.below(4), _ => pick(edit rng, records.stages).label.id)
-    reply = remove(class.bo, Species { id: young.species, stages: [] }, prediction, season_name)
-    season.expect_outcome(reply, young.species, prediction)
+    species = Species { id: young.species, stages: [] }
+    for span in ["now", "generations"] {
+      reply = remove_for(span, class.bo, species, prediction, season_name)
+      season.expect_outcome(reply, young.species, prediction, span)
+    }
   }
 }
 

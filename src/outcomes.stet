@@ -2,11 +2,13 @@
 import error
 import json { Json }
 import ./food_web { Web }
+import ./generations { Cause, Span }
 import ./losses { is_lost }
 import ./ponds { Label, Pond }
 import ./predictions
 
-pub data Wave { wave: Int, lost: List<Label> }
+// A wave that was saved before there were causes reads as `hunger`.
+pub data Wave { wave: Int, cause: Cause = :hunger, lost: List<Label> }
 pub data Comparison { right: List<Label>, wrong: List<Label>, missed: List<Label> }
 
 // This is saved with its names, so it still reads the same after the web has changed.
@@ -32,7 +34,7 @@ pub spec fn is_just_one(a: Bool, b: Bool, c: Bool, d: Bool) -> Bool {
   if a or b { a != b and not c and not d } else { c != d }
 }
 
-pub fn run(pond: Pond, species: Int, predicted_ids: [Int]) -> Outcome {
+pub fn run(pond: Pond, species: Int, predicted_ids: [Int], span: Span) -> Outcome {
   claim succeeds
     == (pond.residents.any(resident => resident.species_id == species)
       and every id in predicted_ids { may_guess(pond, species, id) })
@@ -90,8 +92,9 @@ pub fn run(pond: Pond, species: Int, predicted_ids: [Int]) -> Outcome {
   _ = error.check_field("species", removed.first(), "hasn't been seen in that season")
   guesses = read_prediction(pond, removed, predicted_ids)
 
-  waves = losses.waves(pond.web, removed)
-  compared = predictions.compare(guesses, waves)
+  waves = generations.waves(pond.web, pond.earlier_stages(), removed, span)
+  lost = waves.map(wave => copy wave.lost)
+  compared = predictions.compare(guesses, lost)
   unfed = already_unfed(pond.web, removed)
   prove every at in 0..pond.residents.size {
     if pond.web.is_fed(at, removed) { pond.web.is_fed(at, []) and not removed.has(at) }
@@ -99,11 +102,15 @@ pub fn run(pond: Pond, species: Int, predicted_ids: [Int]) -> Outcome {
     if pond.web.is_fed(at, removed) { pond.web.was_fed_before(at, removed) }
   }
 
-  prove every wave in waves { wave.all_distinct(stage => stage) }
+  prove every wave in lost { wave.all_distinct(stage => stage) }
 
   Outcome {
     removed: pond.labels(removed),
-    waves: List.filled_by(waves.size, at => Wave { wave: at + 1, lost: pond.labels(waves[at]) }),
+    waves: List.filled_by(waves.size, at => Wave {
+      wave: at + 1,
+      cause: waves[at].cause,
+      lost: pond.labels(waves[at].lost),
+    }),
     already_unfed: pond.labels(unfed),
     prediction: Comparison {
       right: pond.labels(compared.right),

@@ -14,7 +14,7 @@ pub data Label is Json, Row { id: Int, species_name: Text, name: Text }
 pub data Resident is Row { label: Label, species_id: Int, kind: Kind }
 
 // `residents` has the stage at each of the web's positions, in the order of their ids.
-pub data Pond { residents: List<Resident>, web: Web }
+pub data Pond { residents: List<Resident>, web: Web, joins: Joins }
   where residents.size == web.stages.size, are_in_order(residents)
 
 pub fn are_in_order(residents: [Resident]) -> Bool {
@@ -48,7 +48,12 @@ pub fn load(member: Member, edit tx: Tx, season: Season) -> Pond {
   pond_of(residents, links, Joins { grows_from: Map.of_pairs(joined) }, Set.of(feeding))
 }
 
-fn pond_of(take residents: List<Resident>, links: [Link], joins: Joins, feeding: Set<Int>) -> Pond {
+fn pond_of(
+  take residents: List<Resident>,
+  links: [Link],
+  take joins: Joins,
+  feeding: Set<Int>,
+) -> Pond {
   require are_in_order(residents)
   claim result.residents == residents
   claim every at, resident in residents {
@@ -100,7 +105,7 @@ fn pond_of(take residents: List<Resident>, links: [Link], joins: Joins, feeding:
     if positions.get(source_id) is some(source) { stages[at].foods.push(source) }
   }
 
-  Pond { residents, web: Web { stages } }
+  Pond { residents, web: Web { stages }, joins }
 }
 
 pub fn Pond.ids(self, positions: [Int]) -> List<Int> {
@@ -153,4 +158,34 @@ pub fn Pond.stages_of(self, species: Int) -> List<Int> {
   }
 
   stages
+}
+
+// The ids of the stages that are fed before any experiment.
+pub fn Pond.fed_ids(self) -> Set<Int> {
+  claim every id: Int {
+    result.has(id)
+      == any at, resident in @residents { resident.label.id == id and @web.is_fed(at, []) }
+  }
+
+  var ids = Set<Int>()
+  for at, chain in @web.trace([]) {
+    if chain is not none { ids.add(@residents[at].label.id) }
+  }
+
+  ids
+}
+
+// Returns the position of each stage's earlier stage: the first other one, going back along the
+// joins, that's fed in this season.
+pub fn Pond.earlier_stages(self) -> List<Int?> {
+  claim result.size == @residents.size
+  claim every at, resident in @residents {
+    every other_at, other in @residents {
+      (result[at] == some(other_at))
+        == @joins.is_first_back(resident.label.id, @fed_ids(), other.label.id)
+    }
+  }
+
+  fed = @fed_ids()
+  @residents.map(resident => @position_of(try @joins.first_back(resident.label.id, fed)))
 }

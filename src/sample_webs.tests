@@ -83,14 +83,16 @@ pub fn slow_waves(web: Web, removed: [Int]) -> List<List<Int>> {
 // Each wave has its cause. `earlier` has each stage's earlier stage.
 pub fn slow_generations(web: Web, earlier: [Int?], removed: [Int]) -> List<(Text, List<Int>)> {
   paths = all_paths(web, [])
-  fed = List.filled_by(web.stages.size, stage => stage)
+  fed = List
+    .filled_by(web.stages.size, stage => stage)
     .filter(stage => paths.any(path => path.has(stage)))
 
   var found = List<(Text, List<Int>)>()
   for wave in slow_waves(web, removed) { found.push(("hunger", wave)) }
   for _ in fed {
     gone = removed + found.flat_map(wave => copy wave.1)
-    childless = fed.filter(stage => not gone.has(stage) and gone.any(lost => earlier[stage] == lost))
+    childless =
+      fed.filter(stage => not gone.has(stage) and gone.any(lost => earlier[stage] == lost))
     if childless.is_empty() { break }
 
     found.push(("no_young", childless))
