@@ -5,8 +5,29 @@
 // like a link in every chain, loop and wave.
 pub data Stage { is_basic: Bool, foods: List<Int> }
 
-pub data Web { stages: List<Stage> }
+// `eaters` has the same links the other way round, so that they can be followed upward.
+pub type Web { pub readonly stages: List<Stage>, eaters: List<List<Int>> }
   where stages.all(stage => stage.foods.all(food => 0 <= food < stages.size))
+  claim are_eaters_of(@eaters, @stages)
+
+spec fn are_eaters_of(eaters: [List<Int>], stages: [Stage]) -> Bool {
+  eaters.size == stages.size and every food, listed in eaters {
+    every eater: Int {
+      listed.has(eater) == (0 <= eater < stages.size and stages[eater].foods.has(food))
+    }
+  }
+}
+
+pub fn Web.new(take stages: List<Stage>) -> Web {
+  claim result.stages == stages
+
+  var eaters = List.filled(stages.size, List<Int>())
+  for eater, stage in stages {
+    for food in stage.foods { eaters[food].push(eater) }
+  }
+
+  Web { stages, eaters }
+}
 
 // Whether a chain starts at a basic food, follows the web's links, and has nothing that's removed.
 pub spec fn Web.is_chain(self, chain: [Int], removed: [Int]) -> Bool {
@@ -19,6 +40,47 @@ pub spec fn Web.is_chain(self, chain: [Int], removed: [Int]) -> Bool {
 // The spec's rule: a stage is fed only while some chain leads from it to a basic food.
 pub spec fn Web.is_fed(self, stage: Int, removed: [Int]) -> Bool {
   any chain: List<Int> { @is_chain(chain, removed) and chain[chain.size - 1] == stage }
+}
+
+// Returns a flag for each stage, which is set if it's fed once `removed` have gone. Unlike `trace`,
+// it follows each link only once, since an experiment over generations may call it 1,500 times.
+pub fn Web.all_fed(self, removed: [Int]) -> List<Bool> {
+  claim result.size == @stages.size
+  claim every stage, is_fed in result { is_fed == @is_fed(stage, removed) }
+
+  is_removed = @flags_of(removed)
+  var is_fed = List.filled(@stages.size, false), fed = List<Int>()
+  for at, stage in @stages {
+    if stage.is_basic and not is_removed[at] {
+      is_fed[at] = true
+      fed.push(at)
+    }
+  }
+
+  var done = 0
+  while done < fed.size {
+    food = fed[done]
+    for eater in @eaters[food] {
+      if not is_fed[eater] and not is_removed[eater] {
+        is_fed[eater] = true
+        fed.push(eater)
+      }
+    }
+
+    done += 1
+  }
+
+  is_fed
+}
+
+// Returns a flag for each stage, which is set if it's one of `chosen`.
+pub fn Web.flags_of(self, chosen: [Int]) -> List<Bool> {
+  claim result.size == @stages.size
+  claim every stage, is_chosen in result { is_chosen == chosen.has(stage) }
+
+  var flags = List.filled(@stages.size, false)
+  for stage in chosen { flags[stage] = true }
+  flags
 }
 
 // Whether each chain in `known` is real, and ends at the stage that it's listed for.

@@ -18,6 +18,7 @@ test "each stage gets a shortest chain, if it has any" (sketch: Sketch, gone: Po
   for stage, found in web.trace(removed) {
     sizes = paths.filter(path => path.last() == stage).map(path => path.size)
     expect found?.size == sizes.min()
+    expect web.all_fed(removed)[stage] == not sizes.is_empty()
     if found is some(chain) { expect paths.has(chain) and chain.last() == stage }
   }
 }

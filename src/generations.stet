@@ -36,10 +36,11 @@ pub fn waves(web: Web, earlier: [Int?], removed: [Int], span: Span) -> List<Wave
 fn without_young(web: Web, earlier: [Int?], gone: [Int]) -> List<Int> {
   require earlier.size == web.stages.size
 
+  is_gone = web.flags_of(gone)
   var stages = List<Int>()
-  for stage, chain in web.trace([]) {
+  for stage, was_fed in web.all_fed([]) {
     young = earlier[stage] else continue
-    if chain is not none and not gone.has(stage) and gone.has(young) { stages.push(stage) }
+    if was_fed and not is_gone[stage] and is_gone[young] { stages.push(stage) }
   }
 
   stages

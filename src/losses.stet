@@ -58,9 +58,9 @@ pub fn waves(web: Web, removed: [Int]) -> List<List<Int>> {
     }
   }
 
-  (before, after) = (web.trace([]), web.trace(removed))
+  (before, after, is_removed) = (web.all_fed([]), web.all_fed(removed), web.flags_of(removed))
   lost = List.filled_by(web.stages.size, stage => {
-    before[stage] is not none and not removed.has(stage) and after[stage] is none
+    before[stage] and not is_removed[stage] and not after[stage]
   })
 
   numbers = wave_numbers(web, removed, lost)
@@ -200,7 +200,7 @@ fn wave_numbers(web: Web, removed: [Int], lost: [Bool]) -> List<Size> {
   }
 
   var numbers = List<Size>.filled(lost.size, 0), is_done = List.filled(lost.size, false)
-  for count in 0..lost.size + 1 {
+  for count in 0..(counts.max() else 0) + 1 {
     for stage in 0..lost.size {
       invariant is_done.size == lost.size and are_in_turn(web, removed, is_done, numbers)
       invariant every other in 0..lost.size {

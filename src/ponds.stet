@@ -105,7 +105,7 @@ fn pond_of(
     if positions.get(source_id) is some(source) { stages[at].foods.push(source) }
   }
 
-  Pond { residents, web: Web { stages }, joins }
+  Pond { residents, web: Web(stages), joins }
 }
 
 pub fn Pond.ids(self, positions: [Int]) -> List<Int> {
@@ -168,8 +168,8 @@ pub fn Pond.fed_ids(self) -> Set<Int> {
   }
 
   var ids = Set<Int>()
-  for at, chain in @web.trace([]) {
-    if chain is not none { ids.add(@residents[at].label.id) }
+  for at, is_fed in @web.all_fed([]) {
+    if is_fed { ids.add(@residents[at].label.id) }
   }
 
   ids

@@ -3,12 +3,10 @@ import ./food_web { Stage, Web }
 
 // Each link is an eater and its food.
 pub fn web_of(size: Size, basic: [Int], links: [(Int, Int)]) -> Web {
-  Web {
-    stages: List.filled_by(size, stage => Stage {
-      is_basic: basic.has(stage),
-      foods: links.filter(link => link.0 == stage).map(link => link.1),
-    }),
-  }
+  Web(List.filled_by(size, stage => Stage {
+    is_basic: basic.has(stage),
+    foods: links.filter(link => link.0 == stage).map(link => link.1),
+  }))
 }
 
 // There are so few positions that generated links often make loops.
