@@ -23,7 +23,23 @@ pub fn Web.new(take stages: List<Stage>) -> Web {
 
   var eaters = List.filled(stages.size, List<Int>())
   for eater, stage in stages {
-    for food in stage.foods { eaters[food].push(eater) }
+    invariant eaters.size == stages.size and every food, listed in eaters {
+      every other: Int {
+        listed.has(other) == (0 <= other < eater and stages[other].foods.has(food))
+      }
+    }
+
+    spec before = eaters
+    for done, food in stage.foods {
+      invariant eaters.size == stages.size and every at, listed in eaters {
+        every other: Int {
+          listed.has(other)
+            == (before[at].has(other) or (other == eater and stage.foods[..done].has(at)))
+        }
+      }
+
+      eaters[food].push(eater)
+    }
   }
 
   Web { stages, eaters }
@@ -48,10 +64,23 @@ pub fn Web.all_fed(self, removed: [Int]) -> List<Bool> {
   claim result.size == @stages.size
   claim every stage, is_fed in result { is_fed == @is_fed(stage, removed) }
 
+  // Nobody goes hungry beside something that they eat.
+  claim every at, stage in @stages {
+    every food in stage.foods {
+      if result[food] and not removed.has(at) { result[at] }
+    }
+  }
+
   is_removed = @flags_of(removed)
   var is_fed = List.filled(@stages.size, false), fed = List<Int>()
   for at, stage in @stages {
+    invariant @are_flags_of(is_fed, fed) and @are_fed_in_turn(fed, removed)
+    invariant every other in 0..at {
+      if @stages[other].is_basic and not removed.has(other) { is_fed[other] }
+    }
+
     if stage.is_basic and not is_removed[at] {
+      proof @starts_a_chain(at, removed, fed.size + 1)
       is_fed[at] = true
       fed.push(at)
     }
@@ -59,9 +88,27 @@ pub fn Web.all_fed(self, removed: [Int]) -> List<Bool> {
 
   var done = 0
   while done < fed.size {
+    invariant 0 <= done <= fed.size
+      and @are_flags_of(is_fed, fed)
+      and @are_fed_in_turn(fed, removed)
+    invariant every at, stage in @stages {
+      if stage.is_basic and not removed.has(at) { is_fed[at] }
+    }
+
+    invariant every at in 0..done {
+      every eater in @eaters[fed[at]] { is_fed[eater] or removed.has(eater) }
+    }
+
     food = fed[done]
-    for eater in @eaters[food] {
+    spec before = fed
+    for at, eater in @eaters[food] {
+      invariant before.is_prefix_of(fed)
+        and @are_flags_of(is_fed, fed)
+        and @are_fed_in_turn(fed, removed)
+      invariant every other in @eaters[food][..at] { is_fed[other] or removed.has(other) }
+
       if not is_fed[eater] and not is_removed[eater] {
+        proof @extends_a_chain(food, eater, removed, done + 1, fed.size + 1)
         is_fed[eater] = true
         fed.push(eater)
       }
@@ -70,7 +117,45 @@ pub fn Web.all_fed(self, removed: [Int]) -> List<Bool> {
     done += 1
   }
 
+  prove every at, stage in fed { @is_fed(stage, removed) } by {
+    @fits_in_a_list(stage, removed, at + 1)
+  }
+
+  prove every at, stage in @stages {
+    every food in stage.foods {
+      if is_fed[food] and not removed.has(at) { is_fed[at] }
+    }
+  }
+
+  prove every chain: List<Int> {
+    if @is_chain(chain, removed) { is_fed[chain[chain.size - 1]] }
+  } by {
+    @stays_inside(is_fed, chain, removed, chain.size - 1)
+  }
+
   is_fed
+}
+
+spec fn Web.are_flags_of(self, flags: [Bool], chosen: [Int]) -> Bool {
+  flags.size == @stages.size
+    and (every stage in chosen { 0 <= stage < flags.size })
+    and every stage, flag in flags { flag == chosen.has(stage) }
+}
+
+// Whether each of `fed` has a chain that's no longer than the list up to there. So a proof can add
+// a stage to that chain, and it still fits in a list.
+spec fn Web.are_fed_in_turn(self, fed: [Int], removed: [Int]) -> Bool {
+  every at, stage in fed { @is_fed_within(stage, removed, at + 1) }
+}
+
+spec data Chain { stages: List<Int> }
+
+spec fn Web.is_fed_within(self, stage: Int, removed: [Int], size: Int) -> Bool {
+  any chain: Chain {
+    @is_chain(chain.stages, removed)
+      and chain.stages[chain.stages.size - 1] == stage
+      and chain.stages.size <= size
+  }
 }
 
 // Returns a flag for each stage, which is set if it's one of `chosen`.
@@ -168,8 +253,68 @@ spec fn Web.has_shortest(self, known: [List<Int>?], removed: [Int], size: Int) -
   }
 }
 
-// Removing stages never feeds anyone.
-pub proof fn Web.was_fed_before(self, stage: Int, removed: [Int]) {
-  require @is_fed(stage, removed)
-  claim @is_fed(stage, []) and not removed.has(stage)
+// ## Lemmas
+
+pub proof fn Web.by_chain(self, chain: List<Int>, stage: Int, removed: [Int]) {
+  require @is_chain(chain, removed), chain[chain.size - 1] == stage, chain.size <= 1 << 48
+  claim @is_fed(stage, removed)
+}
+
+proof fn Web.by_short_chain(self, chain: Chain, stage: Int, removed: [Int], size: Int) {
+  require @is_chain(chain.stages, removed),
+    chain.stages[chain.stages.size - 1] == stage,
+    chain.stages.size <= size
+  claim @is_fed_within(stage, removed, size)
+}
+
+proof fn Web.starts_a_chain(self, stage: Int, removed: [Int], size: Int) {
+  require 0 <= stage < @stages.size, @stages[stage].is_basic, not removed.has(stage), size >= 1
+  claim @is_fed_within(stage, removed, size)
+
+  @by_short_chain(Chain { stages: [stage] }, stage, removed, size)
+}
+
+proof fn Web.extends_a_chain(self, food: Int, eater: Int, removed: [Int], size: Int, longer: Int) {
+  require @is_fed_within(food, removed, size), size < longer
+  require 0 <= eater < @stages.size, @stages[eater].foods.has(food), not removed.has(eater)
+  claim @is_fed_within(eater, removed, longer)
+
+  prove every chain: Chain {
+    if @is_chain(chain.stages, removed)
+        and chain.stages[chain.stages.size - 1] == food
+        and chain.stages.size <= size {
+      @is_fed_within(eater, removed, longer)
+    }
+  } by {
+    @by_short_chain(Chain { stages: chain.stages + [eater] }, eater, removed, longer)
+  }
+}
+
+proof fn Web.fits_in_a_list(self, stage: Int, removed: [Int], size: Int) {
+  require @is_fed_within(stage, removed, size), size <= 1 << 48
+  claim @is_fed(stage, removed)
+
+  prove every chain: Chain {
+    if @is_chain(chain.stages, removed)
+        and chain.stages[chain.stages.size - 1] == stage
+        and chain.stages.size <= size {
+      @is_fed(stage, removed)
+    }
+  } by {
+    @by_chain(chain.stages, stage, removed)
+  }
+}
+
+// A chain can't leave a set of stages that has the basic foods, and all of its members' eaters.
+proof fn Web.stays_inside(self, is_inside: [Bool], chain: [Int], removed: [Int], at: Int) {
+  require is_inside.size == @stages.size, @is_chain(chain, removed), 0 <= at < chain.size
+  require every eater, stage in @stages {
+    if not removed.has(eater) and (stage.is_basic or any food in stage.foods { is_inside[food] }) {
+      is_inside[eater]
+    }
+  }
+
+  claim is_inside[chain[at]]
+
+  if at > 0 { @stays_inside(is_inside, chain, removed, at - 1) }
 }

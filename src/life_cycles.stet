@@ -25,12 +25,45 @@ pub fn Joins.first_back(self, stage: Int, wanted: Set<Int>) -> Int? {
 
   // The joins may lead into a circle that `stage` itself isn't on.
   var passed = Set<Int>(), current = stage
-  loop {
-    earlier = try @grows_from.get(current)
-    passed.add(current)
-    if passed.has(earlier) { return none }
+  passed.add(stage)
+  spec var steps = 0
+  while @grows_from.get(current) is some(earlier) and not passed.has(earlier) {
+    invariant passed.size == steps + 1 and steps >= 0 and @back(stage, steps) == some(current)
+    invariant passed.has(stage) and passed.has(current)
+    invariant every fewer in 0..steps + 1 {
+      @back(stage, fewer) is some(other) and passed.has(other)
+    }
+
+    invariant every other in passed { other == stage or not wanted.has(other) }
+    invariant every other in passed {
+      other == current or (@grows_from.get(other) is some(next) and passed.has(next))
+    }
+
+    prove @back(stage, steps + 1) == some(earlier)
     if wanted.has(earlier) { return earlier }
 
+    passed.add(earlier)
     current = earlier
+    spec steps += 1
   }
+
+  prove every more: Int {
+    if @back(stage, more) is some(other) { passed.has(other) }
+  } by {
+    @stays_inside(passed, stage, more)
+  }
+
+  none
+}
+
+// The way back can't leave a set that has all that its members grow from.
+proof fn Joins.stays_inside(self, inside: Set<Int>, stage: Int, steps: Int) {
+  require inside.has(stage),
+    every other in inside {
+      if @grows_from.get(other) is some(earlier) { inside.has(earlier) }
+    }
+
+  claim if @back(stage, steps) is some(other) { inside.has(other) }
+
+  if steps > 0 { @stays_inside(inside, stage, steps - 1) }
 }

@@ -42,29 +42,37 @@ pub fn run(pond: Pond, species: Int, predicted_ids: [Int], span: Span) -> Outcom
   claim if succeeds {
     every at, resident in pond.residents {
       result.removed.has(resident.label) == (resident.species_id == species)
-        and result.is_in_a_wave(resident.label) == is_lost(pond.web, pond.stages_of(species), at)
         and result.already_unfed.has(resident.label)
           == (resident.species_id != species and not pond.web.is_fed(at, []))
     }
   }
 
-  // Each stage is just one of removed, lost, already unfed or still fed.
+  claim if succeeds and span is :now {
+    every at, resident in pond.residents {
+      result.is_in_a_wave(resident.label) == is_lost(pond.web, pond.stages_of(species), at)
+    }
+  }
+
+  // Each stage is just one of removed, lost, already unfed or still fed by a chain of survivors.
   claim if succeeds {
+    waves = generations.waves(pond.web, pond.earlier_stages(), pond.stages_of(species), span)
     every at, resident in pond.residents {
       is_just_one(
         result.removed.has(resident.label),
         result.is_in_a_wave(resident.label),
         result.already_unfed.has(resident.label),
-        pond.web.is_fed(at, pond.stages_of(species)),
+        pond.web.is_fed(at, generations.gone_after(pond.stages_of(species), waves)),
       )
     }
   }
 
   // The waves are shown in their order, and are numbered from 1.
   claim if succeeds {
-    waves = losses.waves(pond.web, pond.stages_of(species))
+    waves = generations.waves(pond.web, pond.earlier_stages(), pond.stages_of(species), span)
     result.waves.size == waves.size and every at, shown in result.waves {
-      shown.wave == at + 1 and shown.lost == pond.labels(waves[at])
+      shown.wave == at + 1
+        and shown.cause == waves[at].cause
+        and shown.lost == pond.labels(waves[at].lost)
     }
   }
 
@@ -92,25 +100,20 @@ pub fn run(pond: Pond, species: Int, predicted_ids: [Int], span: Span) -> Outcom
   _ = error.check_field("species", removed.first(), "hasn't been seen in that season")
   guesses = read_prediction(pond, removed, predicted_ids)
 
-  waves = generations.waves(pond.web, pond.earlier_stages(), removed, span)
+  earlier = pond.earlier_stages()
+  waves = generations.waves(pond.web, earlier, removed, span)
   lost = waves.map(wave => copy wave.lost)
   compared = predictions.compare(guesses, lost)
   unfed = already_unfed(pond.web, removed)
-  prove every at in 0..pond.residents.size {
-    if pond.web.is_fed(at, removed) { pond.web.is_fed(at, []) and not removed.has(at) }
-  } by {
-    if pond.web.is_fed(at, removed) { pond.web.was_fed_before(at, removed) }
+  proof generations.are_lost_once(pond.web, earlier, removed, waves, lost)
+  prove every wave in waves { wave.lost.all_distinct(stage => stage) }
+  prove every stage: Int {
+    losses.is_listed(lost, stage) == any wave in waves { wave.lost.has(stage) }
   }
-
-  prove every wave in lost { wave.all_distinct(stage => stage) }
 
   Outcome {
     removed: pond.labels(removed),
-    waves: List.filled_by(waves.size, at => Wave {
-      wave: at + 1,
-      cause: waves[at].cause,
-      lost: pond.labels(waves[at].lost),
-    }),
+    waves: named_waves(pond, waves),
     already_unfed: pond.labels(unfed),
     prediction: Comparison {
       right: pond.labels(compared.right),
@@ -118,6 +121,25 @@ pub fn run(pond: Pond, species: Int, predicted_ids: [Int], span: Span) -> Outcom
       missed: pond.labels(compared.missed),
     },
   }
+}
+
+fn named_waves(pond: Pond, waves: [generations.Wave]) -> List<Wave> {
+  claim result.size == waves.size and every at, shown in result {
+    shown.wave == at + 1
+      and shown.cause == waves[at].cause
+      and shown.lost == pond.labels(waves[at].lost)
+  }
+
+  claim every at, resident in pond.residents {
+    (any shown in result { shown.lost.has(resident.label) })
+      == any wave in waves { wave.lost.has(at) }
+  }
+
+  List.filled_by(waves.size, at => Wave {
+    wave: at + 1,
+    cause: waves[at].cause,
+    lost: pond.labels(waves[at].lost),
+  })
 }
 
 fn already_unfed(web: Web, removed: [Int]) -> List<Int> {

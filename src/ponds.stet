@@ -55,7 +55,7 @@ fn pond_of(
   feeding: Set<Int>,
 ) -> Pond {
   require are_in_order(residents)
-  claim result.residents == residents
+  claim result.residents == residents and result.joins == joins
   claim every at, resident in residents {
     result.web.stages[at].is_basic == (resident.kind is :producer | :basic_food)
   }
@@ -93,13 +93,29 @@ fn pond_of(
       }
     }
 
+    invariant every at, resident in residents {
+      if resident.kind is :non_feeding { stages[at].foods.is_empty() }
+    }
+
     eater = positions.get(link.eater_id) else panic("a link's eater has been observed")
     food = positions.get(link.food_id) else panic("an approved link's food is a resident")
     if residents[eater].kind is :non_feeding { panic("an approved link's eater feeds") }
     stages[eater].foods.push(food)
   }
 
+  spec linked = stages
   for at, resident in residents {
+    invariant every other_at, other in residents {
+      every food_at, food in residents {
+        stages[other_at].foods.has(food_at)
+          == if other_at < at and other.kind is :non_feeding {
+            joins.is_first_back(other.label.id, feeding, food.label.id)
+          } else {
+            linked[other_at].foods.has(food_at)
+          }
+      }
+    }
+
     if resident.kind is not :non_feeding { continue }
     source_id = joins.first_back(resident.label.id, feeding) else continue
     if positions.get(source_id) is some(source) { stages[at].foods.push(source) }
