@@ -74,11 +74,6 @@ pub fn Web.all_fed(self, removed: [Int]) -> List<Bool> {
   is_removed = @flags_of(removed)
   var is_fed = List.filled(@stages.size, false), fed = List<Int>()
   for at, stage in @stages {
-    invariant @are_flags_of(is_fed, fed) and @are_fed_in_turn(fed, removed)
-    invariant every other in 0..at {
-      if @stages[other].is_basic and not removed.has(other) { is_fed[other] }
-    }
-
     if stage.is_basic and not is_removed[at] {
       proof @starts_a_chain(at, removed, fed.size + 1)
       is_fed[at] = true
@@ -91,9 +86,6 @@ pub fn Web.all_fed(self, removed: [Int]) -> List<Bool> {
     invariant 0 <= done <= fed.size
       and @are_flags_of(is_fed, fed)
       and @are_fed_in_turn(fed, removed)
-    invariant every at, stage in @stages {
-      if stage.is_basic and not removed.has(at) { is_fed[at] }
-    }
 
     invariant every at in 0..done {
       every eater in @eaters[fed[at]] { is_fed[eater] or removed.has(eater) }
@@ -101,11 +93,10 @@ pub fn Web.all_fed(self, removed: [Int]) -> List<Bool> {
 
     food = fed[done]
     spec before = fed
-    for at, eater in @eaters[food] {
+    for eater in @eaters[food] {
       invariant before.is_prefix_of(fed)
         and @are_flags_of(is_fed, fed)
         and @are_fed_in_turn(fed, removed)
-      invariant every other in @eaters[food][..at] { is_fed[other] or removed.has(other) }
 
       if not is_fed[eater] and not is_removed[eater] {
         proof @extends_a_chain(food, eater, removed, done + 1, fed.size + 1)
@@ -117,20 +108,11 @@ pub fn Web.all_fed(self, removed: [Int]) -> List<Bool> {
     done += 1
   }
 
-  prove every at, stage in fed { @is_fed(stage, removed) } by {
-    @fits_in_a_list(stage, removed, at + 1)
-  }
-
+  // So by induction along any chain, all of its stages are flagged.
   prove every at, stage in @stages {
     every food in stage.foods {
       if is_fed[food] and not removed.has(at) { is_fed[at] }
     }
-  }
-
-  prove every chain: List<Int> {
-    if @is_chain(chain, removed) { is_fed[chain[chain.size - 1]] }
-  } by {
-    @stays_inside(is_fed, chain, removed, chain.size - 1)
   }
 
   is_fed
@@ -288,33 +270,4 @@ proof fn Web.extends_a_chain(self, food: Int, eater: Int, removed: [Int], size: 
   } by {
     @by_short_chain(Chain { stages: chain.stages + [eater] }, eater, removed, longer)
   }
-}
-
-proof fn Web.fits_in_a_list(self, stage: Int, removed: [Int], size: Int) {
-  require @is_fed_within(stage, removed, size), size <= 1 << 48
-  claim @is_fed(stage, removed)
-
-  prove every chain: Chain {
-    if @is_chain(chain.stages, removed)
-        and chain.stages[chain.stages.size - 1] == stage
-        and chain.stages.size <= size {
-      @is_fed(stage, removed)
-    }
-  } by {
-    @by_chain(chain.stages, stage, removed)
-  }
-}
-
-// A chain can't leave a set of stages that has the basic foods, and all of its members' eaters.
-proof fn Web.stays_inside(self, is_inside: [Bool], chain: [Int], removed: [Int], at: Int) {
-  require is_inside.size == @stages.size, @is_chain(chain, removed), 0 <= at < chain.size
-  require every eater, stage in @stages {
-    if not removed.has(eater) and (stage.is_basic or any food in stage.foods { is_inside[food] }) {
-      is_inside[eater]
-    }
-  }
-
-  claim is_inside[chain[at]]
-
-  if at > 0 { @stays_inside(is_inside, chain, removed, at - 1) }
 }

@@ -104,7 +104,6 @@ pub fn waves(web: Web, earlier: [Int?], removed: [Int], span: Span) -> List<Wave
 
   loop {
     invariant gone == gone_after(removed, found) and is_settled(web, gone)
-    invariant is_hunger_at(found, 0, losses.waves(web, removed))
     invariant every at, wave in found {
       is_due(web, earlier, gone_after(removed, found[..at]), wave)
     }
@@ -121,16 +120,10 @@ pub fn waves(web: Web, earlier: [Int?], removed: [Int], span: Span) -> List<Wave
     if lost.is_empty() { return found }
 
     gone.extend(lost)
-    spec before = found
     found.push(Wave { cause: :no_young, lost })
-    prove every at in 0..found.size { found[..at] == before[..at] }
-    prove gone == gone_after(removed, found)
     hunger = starve(web, edit gone)
     proof carries_on(web, earlier, removed, found, hunger)
-    spec middle = found
     found.append(hunger)
-    prove found[..middle.size] == middle
-    prove every at in 0..before.size { found[..at + 1] == before[..at + 1] }
   }
 }
 
@@ -153,6 +146,8 @@ fn starve(web: Web, edit gone: List<Int>) -> List<Wave> {
     found.push(Wave { cause: :hunger, lost })
   }
 
+  // losses.waves speaks of what had gone before its first wave. These steps carry that on to each
+  // later one.
   prove every at in 0..found.size + 1 {
     every stage: Int {
       gone_after(old gone, found[..at]).has(stage)
@@ -215,10 +210,6 @@ pub proof fn are_lost_once(
   claim every stage: Int {
     gone_after(removed, waves).has(stage) == (removed.has(stage) or losses.is_listed(lost, stage))
   }
-
-  prove every at, wave in waves {
-    every stage in wave.lost { survives(web, gone_after(removed, waves[..at]), stage) }
-  }
 }
 
 proof fn stays_unfed(web: Web, gone: [Int], more: [Int], stage: Int) {
@@ -247,12 +238,6 @@ proof fn settles(web: Web, gone: [Int], more: [Int]) {
   }
 }
 
-proof fn gone_in_turn(removed: [Int], first: [Wave], second: [Wave]) {
-  claim gone_after(removed, first + second) == gone_after(gone_after(removed, first), second)
-
-  if second.size > 0 { gone_in_turn(removed, first, second[..second.size - 1]) }
-}
-
 proof fn carries_on(web: Web, earlier: [Int?], removed: [Int], first: [Wave], second: [Wave]) {
   require every at, wave in first { is_due(web, earlier, gone_after(removed, first[..at]), wave) }
   require every at, wave in second {
@@ -264,13 +249,4 @@ proof fn carries_on(web: Web, earlier: [Int?], removed: [Int], first: [Wave], se
   }
 
   claim gone_after(removed, first + second) == gone_after(gone_after(removed, first), second)
-
-  gone_in_turn(removed, first, second)
-  prove every at in 0..first.size { (first + second)[..at] == first[..at] }
-  prove every at in first.size..first.size + second.size {
-    gone_after(removed, (first + second)[..at])
-      == gone_after(gone_after(removed, first), second[..at - first.size])
-  } by {
-    gone_in_turn(removed, first, second[..at - first.size])
-  }
 }

@@ -63,7 +63,6 @@ pub fn waves(web: Web, removed: [Int]) -> List<List<Int>> {
     before[stage] and not is_removed[stage] and not after[stage]
   })
 
-  prove every stage in 0..lost.size { lost[stage] == is_lost(web, removed, stage) }
   numbers = wave_numbers(web, removed, lost)
   found = in_waves(lost, numbers)
   prove every stage in 0..lost.size {

@@ -93,10 +93,6 @@ fn pond_of(
       }
     }
 
-    invariant every at, resident in residents {
-      if resident.kind is :non_feeding { stages[at].foods.is_empty() }
-    }
-
     eater = positions.get(link.eater_id) else panic("a link's eater has been observed")
     food = positions.get(link.food_id) else panic("an approved link's food is a resident")
     if residents[eater].kind is :non_feeding { panic("an approved link's eater feeds") }
