@@ -2,7 +2,7 @@
 
 A classroom service that builds a food web from pupils' pond observations, and shows which creatures would lose their food if one disappeared. It's an HTTP API on Postgres.
 
-Pupils record what they find in each season, and what they see it eating. A teacher approves those links, and marks the producers and other basic foods. A pupil then picks a species to remove and predicts who will go hungry, and the service answers with the waves of losses and marks the prediction. NOTES.md has the exact rules.
+Pupils record what they find in each season, and what they see it eating. A teacher approves those links, marks the producers and other basic foods, and joins life stages into life cycles. A pupil then picks a species to remove and predicts who will be lost, now or over generations, and the service answers with the waves of losses and marks the prediction. NOTES.md has the exact rules.
 
 ## Running it
 Postgres 14 or later has to be installed.
@@ -40,6 +40,28 @@ On an empty database, in a shell that has the same ADMIN_TOKEN:
 
 The last reply's `outcome` has the tadpole in wave 1 and the beetle in wave 2. Its `prediction` has the tadpole as `right`, and the beetle as `missed`.
 
+## A life cycle
+The lesson goes on. Frogs grow in a circle, from spawn to tadpole to adult. Spawn doesn't eat, so it lives on the adult that laid it.
+
+    send $ANN POST /species/2/stages '{"name": "spawn"}'  # stage 5
+    send $ANN POST /species '{"name": "Fallen insects"}'  # stage 6
+    send $ANN POST /observations '{"season": "spring", "stage": 5}'
+    send $ANN POST /observations '{"season": "spring", "stage": 3, "eating": 6}'
+
+    send $TEACHER PUT /stages/6/kind '{"kind": "basic_food"}'
+    send $TEACHER PUT /links/3/status '{"status": "approved"}'
+    send $TEACHER PUT /stages/2/grows_from '{"stage": 5}'
+    send $TEACHER PUT /stages/3/grows_from '{"stage": 2}'
+    send $TEACHER PUT /stages/5/grows_from '{"stage": 3}'
+    send $TEACHER PUT /stages/5/kind '{"kind": "non_feeding"}'
+
+    send $ANN GET /seasons/spring/chains
+    send $ANN POST /experiments '{"season": "spring", "span": "generations", "species": 1, "prediction": [2, 3]}'
+
+There's a new chain of fallen insects, adult and spawn, in which spawn has `"grown": true`, since that step isn't eating. Without algae, the tadpole and then the beetle are lost to `hunger`, as before. The adult still has food, but it's lost in wave 3 with the cause `no_young`, and spawn follows in wave 4 with `hunger`.
+
+Each season is worked out by itself, so a larva that's fed only in spring doesn't support a summer adult. If that adult is `non_feeding`, it's unfed in summer until the larva is fed in summer too.
+
 ## Routes
 Every route but `GET /healthz` takes a bearer token. A teacher's or a pupil's token also says which class it's about. "Class" below means any teacher or pupil.
 
@@ -53,14 +75,15 @@ Every route but `GET /healthz` takes a bearer token. A teacher's or a pupil's to
 | Class | `GET`, `POST /species` | `name`, and optionally `stages`, a list of names |
 | Class | `POST /species/:id/stages` | `name` |
 | Teacher | `PUT /species/:id/name`, `PUT /stages/:id/name` | `name` |
-| Teacher | `PUT /stages/:id/kind` | `kind`: `consumer`, `producer` or `basic_food` |
+| Teacher | `PUT /stages/:id/kind` | `kind`: `consumer`, `producer`, `basic_food` or `non_feeding` |
+| Teacher | `PUT`, `DELETE /stages/:id/grows_from` | `stage`, another of the same species. `GET /species` shows it as `grows_from` |
 | Class | `POST /observations` | `season`, `stage`, and optionally `eating` (a stage) and `note` |
 | Class | `GET /observations` | `?season=`, `?stage=` |
 | Class | `GET /links` | `?season=`, `?status=` |
 | Teacher | `PUT /links/:id/status` | `status`: `pending`, `approved` or `rejected` |
-| Class | `GET /seasons/:season/web` | Each stage, its foods, whether it's fed, and a shortest chain that feeds it |
-| Class | `GET /seasons/:season/chains` | Every whole chain, from its basic food upward |
-| Class | `POST /experiments` | `season`, `species`, and `prediction`, a list of the stages that will be lost |
+| Class | `GET /seasons/:season/web` | Each stage, its `foods` or the stage that it `lives_on`, whether it's fed, and a shortest chain that feeds it |
+| Class | `GET /seasons/:season/chains` | Every whole chain, from its basic food upward. An entry that lives on the one before has `"grown": true` |
+| Class | `POST /experiments` | `season`, `species`, `prediction` (a list of the stages that will be lost), and optionally `span`: `now`, the default, or `generations` |
 | Class | `GET /experiments`, `GET /experiments/:id` | A pupil sees their own, and a teacher everyone's |
 | Teacher | `DELETE /species/:id`, `/stages/:id`, `/observations/:id`, `/experiments/:id` | |
 
@@ -70,25 +93,29 @@ A species, or a stage within a species, gets 409 `name_taken` if its name differ
 
 ## What's proved, and what's tested
 These are proved for every web, from the rows that were read for a season to the web, the page of chains or the experiment's outcome that's worked out from them. They cover the calls that return, and don't say that a call ends or never panics.
-- **The web** has just the links and marks that were read, each the right way round.
-- **Who is fed.** A stage counts as fed exactly when a chain of links leads from it to a basic food, through nothing that was removed. So a loop can't feed itself. The chain that's given as the reason is real, and none is shorter.
-- **Who is lost.** Each stage that was fed, wasn't removed and now has no chain is in exactly one wave, once. Nothing else is in any wave.
+- **The web** has just the links and marks that were read, each the right way round. Its only other steps are to a stage that doesn't feed, from the first stage back along the joins that does, if that's in the web. Such a step is shown as `lives_on` and `grown`, and never as a food. Below, it counts as a link, and as eating.
+- **Who is fed.** A stage counts as fed exactly when a chain of links leads from it to a basic food, through nothing that was removed. So no loop of eating and growing feeds itself. The chain that's given as the reason is real, and none is shorter.
+- **Who is lost now.** Each stage that was fed, wasn't removed and now has no chain is in exactly one wave, once. Nothing else is in any wave.
 - **When.** A stage falls in the wave after the last lost stage that its food comes by way of, not counting those in a loop with it, or in wave 1 if there's none. No wave is empty. So when a stage starves, each of its foods was removed, never had a chain, fell in an earlier wave, or is falling with it in a loop.
-- **An experiment's outcome.** `removed` has all of the species' stages in that web, and `already_unfed` has the others that had no chain to begin with. Each stage of the web is just one of removed, lost, already unfed or still fed. Working out an outcome is refused exactly when the species isn't in the web, or a guess isn't one of the web's other stages.
+- **Looking further ahead.** `generations` begins with exactly the waves of `now`, which are all `hunger`. A `no_young` wave only comes once nobody is starving, and has exactly the survivors whose earlier stage has gone. That's the first other stage, going back along the joins, that was fed before the experiment. The `hunger` waves after it are those that `now` would give if all that's been lost had been removed. No wave is empty, and nobody is lost twice. At the end, every survivor has a chain of survivors, and hasn't lost its earlier stage.
+- **An experiment's outcome.** `removed` has all of the species' stages in that web, and `already_unfed` has the others that had no chain to begin with. Each stage of the web is just one of removed, lost, already unfed or still fed by a chain of survivors. Working out an outcome is refused exactly when the species isn't in the web, or a guess isn't one of the web's other stages.
 - **The prediction.** A guess is right exactly when it's in a wave, and wrong otherwise. A loss is missed exactly when it wasn't guessed. None is listed twice.
 - **The chains.** Each one that's listed is real, has no stage twice, and goes on until nothing else eats its last stage. Going on from a given chain, a page skips and repeats none, and it only stops short of the end when it's full. It offers a next page exactly when there's another chain.
 
 The database checks these at each commit, whichever route or program writes:
 - Each link has an observation behind it, in its own season.
 - Each species has a life stage.
+- A stage only grows from another stage of its species.
+- A stage that doesn't feed isn't the eater in an approved link.
 - A saved experiment isn't edited.
 
 The compiler checks that the experiments' code can't use the functions of src/access.stet that write species, stages, links or observations, or call the modules that do. package.stet lists those functions by name, so add any new one there. It also makes every statement take its rows from src/access.stet, which narrows them to the caller's class.
 
 The rest is only tested:
-- Which rows are read for a season, and so that only its approved links feed anyone. Also saving an outcome and reading it back, writing and reading a page's `next` cursor, the names and kinds in a season's web, and each reply's JSON. Generated lessons go through the server and Postgres, and their webs, chains and experiments are compared with a slow model.
+- Which rows are read for a season, and so that no link but its approved ones feeds anyone. Also gathering the class's joins and which of its stages feed, saving an outcome and reading it back, writing and reading a page's `next` cursor, the names and kinds in a season's web, and each reply's JSON. Generated lessons go through the server and Postgres, and their webs, chains and experiments are compared with a slow model.
 - That no reply depends on what's in a classmate's experiment, or in another class's work. Ids do show how many rows were added elsewhere (NOTES.md).
 - That experiments leave the records as they were, who may do what on each route, pupils writing at the same time, retries, a database outage, and a class with the most stages, links and observations that it may have.
+- That joins and kinds are refused with the right codes, even when they race with a delete or an approval. That a database from before life cycles reads as it did, and that an experiment on a life cycle of 498 stages takes under two seconds, even with 10,000 links.
 - That twin names are refused, even beside stored twins or when they're sent at once, and that correcting a name changes only the right names. Generated edits of the list of species are compared with a model, and names are compared with each of Unicode's spaces and invisible characters in them.
 - That a refused edit or observation saves nothing, and that refusing a badly formed name or note names its field.
 - That a replaced token stops a request that's under way, on every route.
