@@ -237,6 +237,12 @@ spec fn Web.has_shortest(self, known: [List<Int>?], removed: [Int], size: Int) -
 
 // ## Lemmas
 
+// Removing stages never feeds anyone.
+pub proof fn Web.was_fed_before(self, stage: Int, removed: [Int]) {
+  require @is_fed(stage, removed)
+  claim @is_fed(stage, []) and not removed.has(stage)
+}
+
 pub proof fn Web.by_chain(self, chain: List<Int>, stage: Int, removed: [Int]) {
   require @is_chain(chain, removed), chain[chain.size - 1] == stage, chain.size <= 1 << 48
   claim @is_fed(stage, removed)
