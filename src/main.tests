@@ -1243,7 +1243,8 @@ test "a database from before life cycles reads as it did, with the span `now` an
       "waves": [{"wave": 1, "lost": [{"id": 2, "species_name": "Frog", "name": "tadpole"}]}],
       "already_unfed": [{"id": 3, "species_name": "Frog", "name": "spawn"}],
       "prediction": {
-        "right": [{"id": 2, "species_name": "Frog", "name": "tadpole"}], "wrong": [], "missed": []}}')
+        "right": [{"id": 2, "species_name": "Frog", "name": "tadpole"}],
+        "wrong": [], "missed": []}}')
     `
   test_db.run(main, database.Migrations.steps[..10], inserts: [rows], () => {
     class = enrol_class(1, "Year 5")

@@ -1,5 +1,5 @@
 #!/usr/bin/env python3
-"""Gives one species all the stages that fit, and sees that experiments over generations are quick."""
+"""Gives one species all the stages that fit, and sees that looking further ahead is quick."""
 import os
 import subprocess
 
