@@ -1,7 +1,7 @@
 # Notes
 
 ## Open questions about the spec
-None.
+- What should approving in one go do with a pending link whose eater doesn't feed? The ticket approves every link that enough people saw, but rule 14 forbids that one. For now it stays pending and is listed in `pending`, and the rest are approved. The other choice is to refuse the whole request with 409 `does_not_feed`.
 
 ## Rules that must always hold
 1. A creature is fed exactly when some chain leads from it to a producer or another basic food. No loop of eating and growing feeds itself.
@@ -18,6 +18,8 @@ None.
 12. A request that's refused saves nothing.
 13. Looking further ahead only adds losses: `generations` begins with exactly the waves of `now`, and every survivor still has a chain of survivors and hasn't lost its earlier stage.
 14. A stage that doesn't feed is never the eater in an approved link.
+15. Approving in one go never overturns a rejection, and never touches another season's links.
+16. Its reply's `approved` lists exactly the links whose status the request changed.
 
 ## Other rules
 - A species that lists no life stages gets one, with its own name. Its last stage can't be deleted.
@@ -32,6 +34,7 @@ None.
 - Belonging to one species doesn't by itself make one stage depend on another, and each season is worked out by itself.
 - A stage is in a season's web if it was observed in that season, or is the food in one of its approved links. Sightings need no approval.
 - A link belongs to one season. Seeing it again adds to its count, and doesn't undo the teacher's decision. A stage may eat its own kind.
+- Approving in one go takes a season's pending links that at least `seen_by` different people have observed in that season. A teacher counts as a person, and a deleted observation doesn't count. It acts once, and sets no rule for later observations.
 - Only a teacher deletes. A link goes with its last observation, even if it was approved. A species or a stage can't be deleted while an observation names it.
 - Deleting a stage that another grows from gets 409 `in_life_cycle`, or `observed` if it has been observed too. Joins don't prevent deleting a whole species.
 - A chain has no stage twice, and ends where nothing else eats or lives on its last stage. A basic food that nothing eats or lives on is a chain by itself.
