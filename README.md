@@ -81,6 +81,7 @@ Every route but `GET /healthz` takes a bearer token. A teacher's or a pupil's to
 | Class | `GET /observations` | `?season=`, `?stage=` |
 | Class | `GET /links` | `?season=`, `?status=` |
 | Teacher | `PUT /links/:id/status` | `status`: `pending`, `approved` or `rejected` |
+| Teacher | `POST /seasons/:season/approvals` | Optionally `seen_by`: how many different people must have seen a pending link for it to be approved. It's 1 or more, and 1 by default |
 | Class | `GET /seasons/:season/web` | Each stage, its `foods` or the stage that it `lives_on`, whether it's fed, and a shortest chain that feeds it |
 | Class | `GET /seasons/:season/chains` | Every whole chain, from its basic food upward. An entry that lives on the one before has `"grown": true` |
 | Class | `POST /experiments` | `season`, `species`, `prediction` (a list of the stages that will be lost), and optionally `span`: `now`, the default, or `generations` |

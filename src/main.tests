@@ -1262,6 +1262,138 @@ test "a database from before life cycles reads as it did, with the span `now` an
   })
 }
 
+// ## Approving in one go
+
+fn post_approvals(by: TestClient, seen_by: Int? = none, season: Str = "spring") -> Reply {
+  body = seen_by.map(people => json.object().put("seen_by", people).finish()) else `{}`
+  by.post("/seasons/{season}/approvals", body)
+}
+
+fn expect_approvals(reply: Reply, approved: [Int], pending: [Int]) {
+  expect reply.status() == 200
+  expect reply.body == json.object().put("approved", approved).put("pending", pending).finish()
+}
+
+fn link_statuses(class: Class) -> List<Text> {
+  links = class.bo.get("/links")
+  List.filled_by(links.int_at("items.size"), at => links.text_at("items.{at}.status"))
+}
+
+data Dip { algae: Int, flea: Int, tadpole: Int, beetle: Int, newt: Int }
+
+// Links 1 to 3 are pending, 4 is rejected and 5 is approved. Link 6 is pending in summer. Each
+// species has the same id as its one stage.
+fn with_pond_dip(scene: fn(Class, Dip)) {
+  with_server(() => {
+    class = add_class()
+    Class { teacher, ann, bo, .. } = class
+    dip = Dip {
+      algae: add_stage(class, "Algae"),
+      flea: add_stage(class, "Water flea"),
+      tadpole: add_stage(class, "Tadpole"),
+      beetle: add_stage(class, "Beetle"),
+      newt: add_stage(class, "Newt"),
+    }
+
+    expect mark(teacher, dip.algae, "producer") == 204
+    for by in [ann, bo] { _ = see_eating(by, dip.flea, dip.algae) }
+    for _ in 0..3 { _ = see_eating(ann, dip.tadpole, dip.algae) }
+    for by in [bo, teacher] { _ = see_eating(by, dip.beetle, dip.tadpole) }
+    for by in [ann, bo] { _ = see_eating(by, dip.newt, dip.algae) }
+    for by in [ann, bo] { _ = see_eating(by, dip.newt, dip.flea) }
+    _ = see_eating(bo, dip.tadpole, dip.algae, "summer")
+    _ = see(bo, dip.tadpole)
+    expect review(teacher, 4, "rejected") == 204 and review(teacher, 5, "approved") == 204
+    scene(class, dip)
+  })
+}
+
+test "a teacher approves in one go the links that enough different people saw" {
+  with_pond_dip((class, _) => {
+    expect_approvals(post_approvals(class.teacher, seen_by: 2), [1, 3], pending: [2])
+    expect link_statuses(class)
+      == ["approved", "pending", "approved", "rejected", "approved", "pending"]
+    expect web_stages(class).size == 5 and unfed_names(class) == "Tadpole, Beetle"
+    expect_approvals(post_approvals(class.teacher, seen_by: 2), [], pending: [2])
+  })
+}
+
+test "approving in one go alters no observation or saved experiment, and a new one sees it" {
+  with_pond_dip((class, dip) => {
+    ran = remove(class.ann, Species { id: dip.flea, stages: [dip.flea] }, [])
+    before = class.ann.get("/observations").body
+    expect_approvals(post_approvals(class.teacher), [1, 2, 3], pending: [])
+    expect class.ann.get("/experiments/{ran.int_at("id")}").body == ran.body
+    expect class.ann.get("/observations").body == before
+    expect waves_in(remove(class.ann, Species { id: dip.algae, stages: [dip.algae] }, []))
+      == ["Water flea, Tadpole", "Beetle, Newt"]
+  })
+}
+
+test "approving in one go counts the observations as they stand, and sets no rule for later" {
+  with_pond_dip((class, dip) => {
+    for seen_by in [3, Int.max_value()] {
+      expect_approvals(post_approvals(class.teacher, seen_by), [], pending: [1, 2, 3])
+    }
+
+    expect class.teacher.delete("/observations/2").status() == 204  // This is Bo's, of link 1.
+    expect_approvals(post_approvals(class.teacher, seen_by: 2), [3], pending: [1, 2])
+
+    expect see_eating(class.bo, dip.tadpole, dip.algae).status() == 201
+    expect link_statuses(class)[1] == "pending"
+    expect_approvals(post_approvals(class.teacher, seen_by: 2), [2], pending: [1])
+  })
+}
+
+test "approving in one go touches no other season or class" {
+  with_pond_dip((class, _) => {
+    expect_approvals(post_approvals(class.teacher, season: "winter"), [], pending: [])
+    expect_approvals(post_approvals(class.teacher, season: "summer"), [6], pending: [])
+    expect_approvals(post_approvals(add_class("Year 6").teacher), [], pending: [])
+    expect link_statuses(class)
+      == ["pending", "pending", "pending", "rejected", "approved", "approved"]
+  })
+}
+
+test "a retry of approving in one go gets the first reply, and approves nothing again" {
+  with_pond_dip((class, _) => {
+    teacher = class.teacher.with_header("idempotency-key", "k")
+    _ = simulate(only: [:lost_reply], () => post_approvals(teacher))
+    expect_approvals(post_approvals(teacher), [1, 2, 3], pending: [])
+
+    expect review(class.teacher, 1, "pending") == 204
+    expect_approvals(post_approvals(teacher), [1, 2, 3], pending: [])
+    expect link_statuses(class)[..3] == ["pending", "approved", "approved"]
+  })
+}
+
+test "approving in one go needs a teacher, a season and a whole number of people" {
+  with_pond_dip((class, _) => {
+    before = class_records()
+    expect post_approvals(class.ann).status() == 403
+    expect post_approvals(class.teacher, season: "fall").status() == 404
+    for seen_by in ["0", "-1", "1.5", `"2"`, "null", "true", "[2]", `{}`] {
+      refused = class.teacher.post("/seasons/spring/approvals", `{"seen_by":` + seen_by + "}")
+      expect refused.status() == 400 and refused.text_at("field") == "seen_by"
+    }
+
+    // A misspelled field isn't taken for `{}`, which would approve everything.
+    expect class.teacher.post("/seasons/spring/approvals", `{"seenby":2}`).status() == 400
+    expect class_records() == before
+  })
+}
+
+test "approving in one go leaves a link pending if its eater doesn't feed" {
+  with_pond_dip((class, dip) => {
+    // It's the eater in link 2, and the food in link 3.
+    expect mark(class.teacher, dip.tadpole, "non_feeding") == 204
+    expect_approvals(post_approvals(class.teacher), [1, 3], pending: [2])
+
+    expect mark(class.teacher, dip.tadpole, each("consumer", "producer", "basic_food")) == 204
+    expect_approvals(post_approvals(class.teacher), [2], pending: [])
+  })
+}
+
 // ## Generated lessons, against a model
 
 const lesson_seasons: List<Text> = ["spring", "spring", "spring", "winter"]
@@ -1537,7 +1669,7 @@ fn set_up_class(name: Str) -> Customer {
       ([class.ann, class.bo], "select * from stage where grows_from is not null"),
       ([class.ann, class.bo], "select id, name, role, token_hash::text from person"),
     ],
-    refused: [(class.ann, "PUT DELETE /*")],
+    refused: [(class.ann, "PUT DELETE /*"), (class.ann, "POST /seasons/*")],
   }
 }
 
