@@ -7,8 +7,8 @@ import ./sample_webs { all_paths, slow_generations, slow_waves, web_of, whole_ch
 
 pub data Label is Json { id: Int, species_name: Text, name: Text }
 pub data Stage { label: Label, species: Int, kind: Text = "consumer", grows_from: Int? = none }
-pub data Sighting { id: Int, season: Text, stage: Int, eating: Int? }
-pub data Link { id: Int, season: Text, eater: Int, food: Int, status: Text = "pending" }
+pub data Sighting { id: Int, observer: Int, season: Text, stage: Int, eating: Int? }
+pub data Link is Json { id: Int, season: Text, eater: Int, food: Int, status: Text = "pending" }
 
 pub fn Sighting.is_of(self, link: Link) -> Bool {
   @season == link.season and @stage == link.eater and @eating == link.food
@@ -19,6 +19,16 @@ pub data Records {
   stages: List<Stage> = [],
   sightings: List<Sighting> = [],
   links: List<Link> = [],
+}
+
+pub fn Records.approve_season(edit self, season: Str, seen_by: Int) {
+  for edit link in @links {
+    if link.season != season or link.status != "pending" { continue }
+    if @stages.any(one => one.label.id == link.eater and one.kind == "non_feeding") { continue }
+
+    observers = @sightings.filter(seen => seen.is_of(link)).map(seen => seen.observer)
+    if Set.of(observers).size >= seen_by { link.status = "approved" }
+  }
 }
 
 // The other stages that are met going back along the joins, nearest first.

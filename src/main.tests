@@ -1274,10 +1274,11 @@ fn expect_approvals(reply: Reply, approved: [Int], pending: [Int]) {
   expect reply.body == json.object().put("approved", approved).put("pending", pending).finish()
 }
 
-fn link_statuses(class: Class) -> List<Text> {
-  links = class.bo.get("/links")
-  List.filled_by(links.int_at("items.size"), at => links.text_at("items.{at}.status"))
+fn listed_links(class: Class) -> List<class_model.Link> {
+  json.decode<List<class_model.Link>>(class.bo.get("/links").json_at("items"))
 }
+
+fn link_statuses(class: Class) -> List<Text> { listed_links(class).map(link => copy link.status) }
 
 data Dip { algae: Int, flea: Int, tadpole: Int, beetle: Int, newt: Int }
 
@@ -1447,6 +1448,25 @@ fn review_in_both(class: Class, edit records: Records, at: Int, status: Str) {
   records.links[at].status = status
 }
 
+// Returns whether it proposed a new link.
+fn see_eating_in_both(
+  by: TestClient,
+  edit records: Records,
+  stage: Int,
+  food: Int,
+  season: Str,
+) -> Bool {
+  reply = see_eating(by, stage, food, season)
+  (id, observer) = (reply.int_at("id"), reply.int_at("observer"))
+  seen = class_model.Sighting { id, observer, season, stage, eating: food }
+  records.sightings.push(seen)
+  if records.links.any(link => seen.is_of(link)) { return false }
+
+  link_id = by.get("/links").int_at("items.{records.links.size}.id")
+  records.links.push(class_model.Link { id: link_id, season, eater: stage, food })
+  true
+}
+
 // Joins a random stage to one of its species, or clears its join if it draws itself. Some are also
 // marked as not feeding.
 fn edit_life_cycle(class: Class, edit records: Records, edit rng: Rng) {
@@ -1470,8 +1490,9 @@ fn take_step(class: Class, edit records: Records, edit rng: Rng) {
   (season, stage) = (pick(edit rng, lesson_seasons), pick(edit rng, records.stages).label.id)
   match rng.below(12) {
     0 => {
-      id = see(class.bo, stage, season).int_at("id")
-      records.sightings.push(class_model.Sighting { id, season, stage, eating: none })
+      reply = see(class.bo, stage, season)
+      (id, observer) = (reply.int_at("id"), reply.int_at("observer"))
+      records.sightings.push(class_model.Sighting { id, observer, season, stage, eating: none })
     }
     1 => {
       kind = pick(edit rng, ["consumer", "consumer", "producer", "basic_food"])
@@ -1488,14 +1509,8 @@ fn take_step(class: Class, edit records: Records, edit rng: Rng) {
     }
     else => {
       food = pick(edit rng, records.stages).label.id
-      id = see_eating(class.ann, stage, food, season).int_at("id")
-      seen = class_model.Sighting { id, season, stage, eating: food }
-      records.sightings.push(seen)
-      if records.links.any(link => seen.is_of(link)) { return }
-
-      link_id = class.teacher.get("/links").int_at("items.{records.links.size}.id")
-      records.links.push(class_model.Link { id: link_id, season, eater: stage, food })
-      if rng.below(5) > 0 {
+      is_new = see_eating_in_both(class.ann, edit records, stage, food, season)
+      if is_new and rng.below(5) > 0 {
         review_in_both(class, edit records, records.links.size - 1, "approved")
       }
     }
@@ -1532,6 +1547,53 @@ test "webs, chains and experiments match a model of the class's records" (seed: 
       for _ in 0..20 { take_step(class, edit records, edit rng) }
       for season in ["spring", "winter"] { expect_replies(class, records, season, edit rng) }
     }
+  })
+}
+
+fn approve_in_both(class: Class, edit records: Records, season: Str, seen_by: Int) {
+  before = listed_links(class)
+  reply = post_approvals(class.teacher, seen_by, season)
+  now = listed_links(class)
+  records.approve_season(season, seen_by)
+  expect now == records.links
+
+  // These have to hold whatever the model says.
+  untouchable = before.filter(link => link.status == "rejected" or link.season != season)
+  expect untouchable.all(link => now.has(link))
+  changed = now.filter(link => not before.has(link))
+  left = now.filter(link => link.season == season and link.status == "pending")
+  expect_approvals(reply, changed.map(link => link.id), left.map(link => link.id))
+}
+
+test "approving in one go matches a model, and lists just what it changed" (seed: u64) {
+  set_time_limit(10m)
+  with_distinct_ids(() => {
+    neighbor = add_class("Year 6")
+    _ = see_eating(neighbor.ann, add_stage(neighbor, "Leech"), add_stage(neighbor, "Worm"))
+
+    class = add_class()
+    var rng = random.new(seed), records = list_species(class)
+
+    // With so few stages, the same link is often seen again.
+    common = records.stages[..3].map(stage => stage.label.id)
+    for _ in 0..8 {
+      for _ in 0..6 {
+        by = pick(edit rng, [class.ann, class.bo, class.teacher])
+        (eater, food) = (pick(edit rng, common), pick(edit rng, common))
+        _ = see_eating_in_both(by, edit records, eater, food, pick(edit rng, lesson_seasons))
+      }
+
+      for status in ["rejected", "pending"] {
+        review_in_both(class, edit records, rng.below(records.links.size), status)
+      }
+
+      kind = pick(edit rng, ["consumer", "producer", "basic_food", "non_feeding"])
+      mark_in_both(class, edit records, rng.below(common.size), kind)
+      take_step(class, edit records, edit rng)
+      approve_in_both(class, edit records, pick(edit rng, lesson_seasons), 1 + rng.below(3))
+    }
+
+    expect link_statuses(neighbor) == ["pending"]
   })
 }
 
