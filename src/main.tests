@@ -1395,6 +1395,39 @@ test "approving in one go leaves a link pending if its eater doesn't feed" {
   })
 }
 
+test "when two teachers approve in one go at once, no link is listed twice and a rejection stands" {
+  with_pond_dip((class, _) => {
+    colleague = enrol(admin(), "/classes/{class.id}/teachers", "Mr Reed").client
+    replies = simulate(only: [], () => tasks.map_index(3, at => match at {
+      0 => post_approvals(class.teacher)
+      1 => post_approvals(colleague)
+      else => put_status(colleague, 3, "rejected")
+    }))
+
+    // Link 3 is listed if it was approved before it was rejected.
+    approved = replies[..2].flat_map(reply => json.decode<List<Int>>(reply.json_at("approved")))
+    expect approved is [1, 2] | [1, 2, 3]
+    expect link_statuses(class)[..4] == ["approved", "approved", "rejected", "rejected"]
+  })
+}
+
+test "if an eater is marked as not feeding as links are approved in one go, one comes first" {
+  with_pond_dip((class, dip) => {
+    colleague = enrol(admin(), "/classes/{class.id}/teachers", "Mr Reed").client
+    replies = simulate(only: [], () => tasks.map_index(2, at => match at {
+      0 => post_approvals(class.teacher)
+      else => put_kind(colleague, dip.tadpole, "non_feeding")
+    }))
+
+    if replies[1].status() == 204 {
+      expect_approvals(replies[0], [1, 3], pending: [2])
+    } else {
+      expect is_refused(replies[1], "does_not_feed")
+      expect_approvals(replies[0], [1, 2, 3], pending: [])
+    }
+  })
+}
+
 // ## Generated lessons, against a model
 
 const lesson_seasons: List<Text> = ["spring", "spring", "spring", "winter"]
