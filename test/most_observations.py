@@ -34,6 +34,8 @@ def fill_and_call():
     # These are the other calls that read observations, by a statement, a rule or a foreign key.
     seen = post(teacher, "/observations", {"season": "summer", "stage": STAGES, "eating": 1})
     call(teacher, "PUT", "/stages/1/kind", {"kind": "producer"}, 204)
+    assert call(teacher, "POST", "/seasons/summer/approvals", {})["approved"] == [1]
+    call(teacher, "PUT", "/links/1/status", {"status": "pending"}, 204)
     call(teacher, "PUT", "/links/1/status", {"status": "approved"}, 204)
     assert call(teacher, "GET", "/links")["items"][0]["observations"] == 1
     assert len(call(teacher, "GET", "/seasons/summer/chains")["items"][0]) == 2
