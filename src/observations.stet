@@ -195,6 +195,18 @@ fn approve_season(teacher: Teacher, edit tx: Tx, season: Season, wanted: Thresho
 
 // A link whose eater doesn't feed can't be approved, so it's left for the teacher to look at.
 fn sort_out(links: [PendingLink], seen_enough: Set<Meal>, non_feeding: Set<Int>) -> Approvals {
+  claim every id: Int {
+    result.approved.has(id) == links.any(link => {
+      link.id == id and seen_enough.has(link.meal) and not non_feeding.has(link.meal.eater)
+    })
+  }
+
+  // The teacher loses sight of no link, and isn't told of one twice.
+  claim every id: Int {
+    result.approved.count(one => one == id) + result.pending.count(one => one == id)
+      == links.count(link => link.id == id)
+  }
+
   var approved = List<Int>(), pending = List<Int>()
   for link in links {
     if seen_enough.has(link.meal) and not non_feeding.has(link.meal.eater) {
