@@ -35,6 +35,7 @@
 - A stage is in a season's web if it was observed in that season, or is the food in one of its approved links. Sightings need no approval.
 - A link belongs to one season. Seeing it again adds to its count, and doesn't undo the teacher's decision. A stage may eat its own kind.
 - Approving in one go takes a season's pending links that at least `seen_by` different people have observed in that season. A teacher counts as a person, and a deleted observation doesn't count. It acts once, and sets no rule for later observations.
+- `seen_by` is read like any other whole number here: `2.0` counts as 2, and one with an exponent, or too large for a signed 64-bit integer, gets 400.
 - Only a teacher deletes. A link goes with its last observation, even if it was approved. A species or a stage can't be deleted while an observation names it.
 - Deleting a stage that another grows from gets 409 `in_life_cycle`, or `observed` if it has been observed too. Joins don't prevent deleting a whole species.
 - A chain has no stage twice, and ends where nothing else eats or lives on its last stage. A basic food that nothing eats or lives on is a chain by itself.

@@ -62,6 +62,21 @@ There's a new chain of fallen insects, adult and spawn, in which spawn has `"gro
 
 Each season is worked out by itself, so a larva that's fed only in spring doesn't support a summer adult. If that adult is `non_feeding`, it's unfed in summer until the larva is fed in summer too.
 
+## Approving in one go
+The lesson goes on, with a summer pond dip. The teacher rejects the link that's wrong, then approves those that two people saw, and then the rest.
+
+    BO=$(send $TEACHER POST /pupils '{"name": "Bo"}' | token)
+    send $ANN POST /observations '{"season": "summer", "stage": 2, "eating": 1}'  # link 4
+    send $BO POST /observations '{"season": "summer", "stage": 2, "eating": 1}'
+    send $BO POST /observations '{"season": "summer", "stage": 4, "eating": 2}'   # link 5
+    send $BO POST /observations '{"season": "summer", "stage": 1, "eating": 4}'   # link 6
+
+    send $TEACHER PUT /links/6/status '{"status": "rejected"}'
+    send $TEACHER POST /seasons/summer/approvals '{"seen_by": 2}'  # {"approved":[4],"pending":[5]}
+    send $TEACHER POST /seasons/summer/approvals '{}'              # {"approved":[5],"pending":[]}
+
+`approved` has the links that this request approved, and `pending` has all of that season's that are still pending. Both are in ascending order, and neither is paged. A link whose eater is `non_feeding` stays pending, however many people saw it.
+
 ## Routes
 Every route but `GET /healthz` takes a bearer token. A teacher's or a pupil's token also says which class it's about. "Class" below means any teacher or pupil.
 
@@ -103,6 +118,8 @@ These are proved for every web, from the rows that were read for a season to the
 - **The prediction.** A guess is right exactly when it's in a wave, and wrong otherwise. A loss is missed exactly when it wasn't guessed. None is listed twice.
 - **The chains.** Each one that's listed is real, has no stage twice, and goes on until nothing else eats its last stage. Going on from a given chain, a page skips and repeats none, and it only stops short of the end when it's full. It offers a next page exactly when there's another chain.
 
+For approving in one go, the last step of the choice is proved. Of the pending links that were read, `approved` has exactly those that were found to be seen by enough people and whose eater wasn't found to be `non_feeding`, and `pending` has the rest, each once. Reading those rows, counting the people, the lists' order and saving the choice are only tested.
+
 The database checks these at each commit, whichever route or program writes:
 - Each link has an observation behind it, in its own season.
 - Each species has a life stage.
@@ -117,6 +134,7 @@ The rest is only tested:
 - That no reply depends on what's in a classmate's experiment, or in another class's work. Ids do show how many rows were added elsewhere (NOTES.md).
 - That experiments leave the records as they were, who may do what on each route, pupils writing at the same time, retries, a database outage, and a class with the most stages, links and observations that it may have.
 - That joins and kinds are refused with the right codes, even when they race with a delete or an approval. That a database from before life cycles reads as it did, and that an experiment on a life cycle of 498 stages takes under two seconds, even with 10,000 links.
+- That approving in one go never overturns a rejection or touches another season's links, and that `approved` lists exactly the links that changed. Generated lessons are compared with a model, and the request is raced with another, with a rejection and with marking an eater `non_feeding`. That it approves 10,000 links in under ten seconds.
 - That twin names are refused, even beside stored twins or when they're sent at once, and that correcting a name changes only the right names. Generated edits of the list of species are compared with a model, and names are compared with each of Unicode's spaces and invisible characters in them.
 - That a refused edit or observation saves nothing, and that refusing a badly formed name or note names its field.
 - That a replaced token stops a request that's under way, on every route.
