@@ -108,17 +108,20 @@ A season is `spring`, `summer`, `autumn` or `winter`. A list of `items` is a pag
 A species, or a stage within a species, gets 409 `name_taken` if its name differs from another's only in case, spacing or invisible characters. Letters of different alphabets that look alike remain different, so "Frog" can still be listed again with a Cyrillic "о". Spaces and invisible characters are those that Unicode calls white space and default ignorable, which leaves out a symbol that's drawn blank, such as the empty Braille cell.
 
 ## What's proved, and what's tested
-These are proved for every web, from the rows that were read for a season to the web, the page of chains or the experiment's outcome that's worked out from them. They cover the calls that return, and don't say that a call ends or never panics.
-- **The web** has just the links and marks that were read, each the right way round. Its only other steps are to a stage that doesn't feed, from the first stage back along the joins that does, if that's in the web. Such a step is shown as `lives_on` and `grown`, and never as a food. Below, it counts as a link, and as eating.
-- **Who is fed.** A stage counts as fed exactly when a chain of links leads from it to a basic food, through nothing that was removed. So no loop of eating and growing feeds itself. The chain that's given as the reason is real, and none is shorter.
-- **Who is lost now.** Each stage that was fed, wasn't removed and now has no chain is in exactly one wave, once. Nothing else is in any wave.
-- **When.** A stage falls in the wave after the last lost stage that its food comes by way of, not counting those in a loop with it, or in wave 1 if there's none. No wave is empty. So when a stage starves, each of its foods was removed, never had a chain, fell in an earlier wave, or is falling with it in a loop.
-- **Looking further ahead.** `generations` begins with exactly the waves of `now`, which are all `hunger`. A `no_young` wave only comes once nobody is starving, and has exactly the survivors whose earlier stage has gone. That's the first other stage, going back along the joins, that was fed before the experiment. The `hunger` waves after it are those that `now` would give if all that's been lost had been removed. No wave is empty, and nobody is lost twice. At the end, every survivor has a chain of survivors, and hasn't lost its earlier stage.
-- **An experiment's outcome.** `removed` has all of the species' stages in that web, and `already_unfed` has the others that had no chain to begin with. Each stage of the web is just one of removed, lost, already unfed or still fed by a chain of survivors. Working out an outcome is refused exactly when the species isn't in the web, or a guess isn't one of the web's other stages.
-- **The prediction.** A guess is right exactly when it's in a wave, and wrong otherwise. A loss is missed exactly when it wasn't guessed. None is listed twice.
-- **The chains.** Each one that's listed is real, has no stage twice, and goes on until nothing else eats its last stage. Going on from a given chain, a page skips and repeats none, and it only stops short of the end when it's full. It offers a next page exactly when there's another chain.
+The proofs cover working out an answer from the rows that were read for a season. Reading those rows, and saving and sending the answer, are only tested. Nor is it proved that a request gets an answer: it could still be refused, panic or run out of time.
 
-For approving in one go, the last step of the choice is proved. Of the pending links that were read, `approved` has exactly those that were found to be seen by enough people and whose eater wasn't found to be `non_feeding`, and `pending` has the rest, each once. Reading those rows, counting the people, the lists' order and saving the choice are only tested.
+These are proved for every web:
+- **The web** has just the links and marks that were read, each the right way round. A stage that doesn't feed lives on the first stage back along the joins that does, if that's in the web. This is shown as `lives_on` and `grown`, and never as a food. Below, living on a stage counts as eating it, and a producer counts as a basic food.
+- **Who is fed.** A stage counts as fed exactly when a chain of links leads from it to a basic food, through nothing that was removed. So no loop of eating and growing feeds itself. The chain that's given as the reason is real, and none is shorter.
+- **Who is lost now.** With the span `now`, each stage that was fed, wasn't removed and has no chain left is in exactly one wave, once. Nothing else is in any wave, and no wave is empty.
+- **In which wave.** With `now`, a stage falls one wave after the last of the lost stages below it, or in wave 1 if there are none. Below it means what it eats, what those eat, and so on, through nothing that was removed. Stages in a loop with it don't count. So nobody starves while they still have food, unless that food is starving with them in a loop.
+- **Looking further ahead.** `generations` begins with exactly the waves of `now`, which are all `hunger`. No wave is empty, and nobody is lost twice. At the end, every survivor has a chain of survivors, and hasn't lost its earlier stage. That's the first other stage, going back along the joins, that was fed before the experiment.
+- **Having no young.** A `no_young` wave only comes once nobody is starving, and has exactly the survivors whose earlier stage has gone. The `hunger` waves after it are those that `now` would give if all that's been lost had been removed.
+- **An experiment's outcome.** `removed` has all of the species' stages in that web, and `already_unfed` has the others that had no chain to begin with. Each stage of the web is just one of removed, lost, already unfed or still fed by a chain of survivors. Working out an outcome is refused exactly when the species isn't in the web, or a guess isn't one of the web's other stages.
+- **The prediction.** A guess is right exactly when it's in a wave, and wrong otherwise. A loss is missed exactly when it wasn't guessed. None is listed twice. The counts of these in `GET /experiments` are only tested.
+- **The chains.** Each one that's listed is real, has no stage twice, and goes on until nothing outside the chain eats its last stage. While the web stays the same, pages skip and repeat no chain. A page only stops short of the end when it's full, and offers a next page exactly when there's another chain. Carrying the place from page to page, in `next`, is only tested.
+
+**Approving in one go** is mostly only tested, including that it never overturns a rejection and that `approved` lists the links that changed. One step is proved. Given the pending links, which of them enough people saw, and which stages don't feed, it chooses exactly those that enough people saw and whose eater feeds. Each link is either chosen or left pending, once. Finding those three lists, saving the choice and replying with it are only tested.
 
 The database checks these at each commit, whichever route or program writes:
 - Each link has an observation behind it, in its own season.
