@@ -25,3 +25,28 @@ All of it ran against `stet run`, on Postgres 15. Nothing panicked.
 - Killing the server during 900 observations with keys, and sending them all again after a restart. Each was saved once.
 - 500 stages and 10,000 links, also with stale statistics on observations: approving them all took at most 0.4 s, and a web or an experiment 0.05 s. A class with 400,000 observations, paging chains of 492 stages, and 200 pupils running an experiment at once.
 - Breaking, by psql, each of the five rules that README.md says the database checks. Each was refused.
+
+## 2027-01-08, at 4e3f644
+A second review of the same code, which looked where the one above didn't. One bug, in speed, which only a class near its limits would meet. No wrong answer or lost data was found.
+
+### Bug: with 400,000 observations of a few stages, a web takes ten seconds and most of a lesson's experiments are refused
+- **Input:** on an empty database, a class of 200 pupils with 500 species of one stage each. The first is a producer, and the second eats it in an approved spring link. Each pupil records 2,000 spring sightings, going round the first ten stages, and the other 490 are never seen. Then `GET /seasons/spring/web`, and then 30 pupils each send `POST /experiments` at once, removing the first species. All of it went through the API, with Postgres's usual settings and its own autovacuum.
+- **Right answer:** this web of ten stages and one link comes in well under a second, and all 30 experiments get 201. The class is within every limit, and README.md says that one with the most observations is tested. test/most_observations.py allows three seconds for as many, spread over all 500 stages.
+- **What it did:** the web, its chains and one experiment each took nearly 10 s, every time. Of the 30 experiments, 6 got 201, after 10 to 59 s, and 24 got 503. The teacher's observation, sent a second after them, took 38 s.
+- **How far it reaches,** with the sightings inserted by psql and then `vacuum analyze`: 300,000 took 8 s, but 250,000 took 0.04 s. 400,000 took 10 s when they were of 15 stages, and 0.01 s when of 20 or 40, though those took 11 s until the vacuum. With 100 species in the list it took 2 s. A small class in the same database stayed quick.
+
+### For the owner to decide
+Each of these was seen, and is as NOTES.md's exact rules have it, or isn't covered by them.
+1. **`Water flea` and `Waterflea` are both accepted,** and so are `Pond skater` and `Pond-skater`, and Greek `Νερόφιδο` and `ΝΕΡΟΦΙΔΟ`, whose capitals drop the accent as usual. Rule 11 and README.md say that names can't differ only in "spacing", but the exact rule only makes a run of spaces count as one. Should a missing space count too?
+2. **A pupil can copy the answer from their own first try.** An empty prediction lists every loss as `missed`, and sending those back gets full marks. The teacher sees both experiments, but the second isn't marked as a repeat. Does that matter, if the marks are used?
+3. **Paging can miss a chain without warning.** A link was approved between two pages, and its chain, which sorts before the cursor, was on neither. There was no 409 `web_changed`, since the cursor's own chain still stood. README.md only promises this for an unchanged web. Should any change get the 409?
+4. **Four stalled classes keep all the others waiting.** With three classes' writes held up by psql, another's `GET /people` took 0.01 s. With four it waited until they were let go, since a server has 16 connections. Should README.md mention SQL_POOL?
+5. **A misspelling can outlive its correction.** Add `Frgo`, give it a second stage, and rename the species `Frog`. Its first stage is still `Frgo`, until that's renamed too. Should it follow?
+
+### What was tried
+All of it ran on `stet run`'s Postgres 15, with further copies of tmp/main in schemas of their own. Nothing panicked.
+- Two copies of the server on one database, racing twin names, one `Idempotency-Key`, approving in one go and the last places for pupils. A token replaced on one copy while it was writing through the other.
+- Cutting database connections about 1,000 times during 1,200 observations with keys, retried on either copy. Each was saved once.
+- Upgrading databases that were written by real builds of 56d4a5f and ee85995, with their twin and blank names and their keys. All read as before. An old copy that's left running gets 500 on `GET /species` once a stage is `non_feeding`. Then `pg_dump` and a restore, after which it read the same, and a link with no observation was still refused.
+- A key repeated after its row was deleted or renamed, after a new token, and by a classmate. Bodies that are empty, deeply nested, too large or not UTF-8, or have a field twice. Case and accents in German, Greek, Russian, Georgian and Korean names. Quotes, backslashes and emoji in a saved experiment's names.
+- The largest class arriving among 1,000 others, before Postgres had statistics on it. Statistics that were missing, stale or lopsided, which found the bug. Twenty classes in a lesson at once, callers that never read their replies, and a loop of 498 stages with the longest names.
