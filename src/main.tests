@@ -1811,6 +1811,64 @@ test "any text is saved, or else refused by its field's name" (pieces: List<Piec
   })
 }
 
+// ## Writes that have a query
+
+fn is_bad_field(reply: Reply, field: Str) -> Bool {
+  reply.status() == 400 and reply.text_at("field") == field
+}
+
+fn all_records() -> List<List<List<Text?>>> {
+  class_records() + [
+    test_db.rows("select * from class order by id"),
+    test_db.rows("select id, class_id, name, role, token_hash::text from person order by id"),
+    test_db.rows("select * from experiment order by id"),
+  ]
+}
+
+// Algae is stage 1 and Newt is stage 2. Their link is pending.
+fn with_one_meal_seen(scene: fn(Class)) {
+  with_server(() => {
+    class = add_class()
+    (algae, newt) = (add_stage(class, "Algae"), add_stage(class, "Newt"))
+    expect see_eating(class.ann, newt, algae).status() == 201
+    scene(class)
+  })
+}
+
+test "a threshold in the query is refused, approves nothing and doesn't use up its key" {
+  with_one_meal_seen(class => {
+    (keyed, path) = (class.teacher.with_header("idempotency-key", "k"), "/seasons/spring/approvals")
+    expect is_bad_field(keyed.post("{path}?seen_by=2", `{}`), "seen_by")
+    expect link_statuses(class) == ["pending"]
+    expect anonymous().post("{path}?seen_by=2", `{}`).status() == 401
+
+    expect_approvals(post_approvals(keyed, seen_by: 2), [], pending: [1])
+    expect is_bad_field(keyed.post("{path}?seen_by=3", `{"seen_by":2}`), "seen_by")
+    expect_approvals(class.teacher.post("{path}?", `{}`), [1], pending: [])
+  })
+}
+
+test "a valid write is refused if it has a query, but a read isn't" {
+  with_one_meal_seen(class => {
+    Class { teacher, ann, .. } = class
+    expect_approvals(post_approvals(teacher), [1], pending: [])
+    (experiment, before) = (`{"season":"spring","species":1,"prediction":[]}`, all_records())
+    for (refused, field) in [
+      (ann.post("/experiments?span=generations", experiment), "span"),
+      (ann.post("/observations?eating=1&note=x", `{"season":"spring","stage":2}`), "eating"),
+      (teacher.put("/links/1/status?status=pending", `{"status":"rejected"}`), "status"),
+      (teacher.delete("/observations/1?dry_run=1"), "dry_run"),
+      (admin().post("/classes?name=x", named("Year 6")), "name"),
+    ] {
+      expect is_bad_field(refused, field)
+    }
+
+    expect all_records() == before
+    expect ann.get("/seasons/spring/web?x=1").status() == 200
+    expect ann.get("/links?season=summer").int_at("items.size") == 0
+  })
+}
+
 // ## Requests that are under way
 
 // The method and a path of each route that takes a teacher's or a pupil's token.
