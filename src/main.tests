@@ -1869,6 +1869,41 @@ test "a valid write is refused if it has a query, but a read isn't" {
   })
 }
 
+table Parameter | sent: Str      | field: Str {
+  setting       | "seen_by=2"    | "seen_by"
+  empty         | "name="        | "name"
+  flag          | "dry_run"      | "dry_run"
+  escaped       | "t%C3%BCr+1=a" | "tür 1"
+  bad_escape    | "%zz=%ff"      | "%zz"
+  question      | "?span=a?b"    | "?span"
+  after_nothing | "&eating=1"    | "eating"
+}
+
+// This finds each route by itself, including any that's added later.
+test "every write refuses any query by its first parameter, and saves nothing" (
+  first: Parameter,
+  others: List<Parameter>,
+) {
+  set_time_limit(10m)
+  query = first.sent + others.map(other => "&{other.sent}").join("")
+  with_one_meal_seen(class => {
+    (writes, before) = (served_routes().filter(route => route.0 != "GET"), all_records())
+    expect not writes.is_empty()
+    for (method, pattern) in writes {
+      is_admins = pattern.starts_with("/classes") or pattern.starts_with("/teachers")
+      by = if is_admins { admin() } else { class.teacher }
+      path = pattern.replace(":season", "spring").replace(":class", "1").replace(":id", "1")
+      (target, body) = ("{path}?{query}", named("Toad"))
+      expect is_bad_field(by.call(method, target, body), first.field)
+      for stranger in [anonymous(), with_token("guess", "not the token")] {
+        expect stranger.call(method, target, body).status() == 401
+      }
+    }
+
+    expect all_records() == before
+  })
+}
+
 // ## Requests that are under way
 
 // The method and a path of each route that takes a teacher's or a pupil's token.
