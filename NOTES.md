@@ -20,6 +20,7 @@
 14. A stage that doesn't feed is never the eater in an approved link.
 15. Approving in one go never overturns a rejection, and never touches another season's links.
 16. Its reply's `approved` lists exactly the links whose status the request changed.
+17. A write that has a query parameter is refused, and saves nothing.
 
 ## Other rules
 - A species that lists no life stages gets one, with its own name. Its last stage can't be deleted.
@@ -36,6 +37,7 @@
 - A link belongs to one season. Seeing it again adds to its count, and doesn't undo the teacher's decision. A stage may eat its own kind.
 - Approving in one go takes a season's pending links that at least `seen_by` different people have observed in that season. A teacher counts as a person, and a deleted observation doesn't count. It acts once, and sets no rule for later observations.
 - `seen_by` is read like any other whole number here: `2.0` counts as 2, and one with an exponent, or too large for a signed 64-bit integer, gets 400.
+- A refused query parameter's `field` is its decoded name, and is left out if that's empty, as in `?=x`. A query of nothing but `&` has no parameter.
 - Only a teacher deletes. A link goes with its last observation, even if it was approved. A species or a stage can't be deleted while an observation names it.
 - Deleting a stage that another grows from gets 409 `in_life_cycle`, or `observed` if it has been observed too. Joins don't prevent deleting a whole species.
 - A chain has no stage twice, and ends where nothing else eats or lives on its last stage. A basic food that nothing eats or lives on is a chain by itself.

@@ -105,6 +105,8 @@ Every route but `GET /healthz` takes a bearer token. A teacher's or a pupil's to
 
 A season is `spring`, `summer`, `autumn` or `winter`. A list of `items` is a page: if it has a `next`, pass that as `?after=`, and `?limit=` makes pages smaller. An error is `{"error": …}`, often with a `code` or a `field`. A write that's sent again within a day with the same `Idempotency-Key` header isn't done twice, apart from replacing a token. If the first reply had a token, the repeat gets 409 `already_done`.
 
+A write takes its settings from its body. A POST, PUT or DELETE that has a query parameter gets 400, with the first one's name as `field`, or 401 without a valid token. A bare `?` is no query, and a read ignores a parameter that it doesn't know.
+
 A species, or a stage within a species, gets 409 `name_taken` if its name differs from another's only in case, spacing or invisible characters. Letters of different alphabets that look alike remain different, so "Frog" can still be listed again with a Cyrillic "о". Spaces and invisible characters are those that Unicode calls white space and default ignorable, which leaves out a symbol that's drawn blank, such as the empty Braille cell.
 
 ## What's proved, and what's tested

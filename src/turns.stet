@@ -4,6 +4,7 @@ import error
 import server/http
 import server/slots
 import ./access { Bearer }
+import ./queries
 
 pub data ByClass { max_body: Size }
 
@@ -15,6 +16,7 @@ pub ByClass is http.Order<Bearer> {
   ) -> http.Response {
     arrived.require_path()
     route = arrived.require_route()
+    if route.writes { queries.require_none(edit arrived) }
     some(:person(bearer)) = arrived.caller() else return arrived.run(steps, route)
 
     // This comes first, so that a slow sender doesn't use up a turn.
