@@ -665,6 +665,44 @@ test "a name is used once, whatever its spacing or invisible characters" {
   })
 }
 
+test "a name is used once, in Turkish capitals too" {
+  with_server(() => {
+    class = add_class()
+    species = ["Balık", "İribaş", "Iris"].map(name => add_species(class.ann, name))
+    for twin in [
+      "BALIK",
+      "balik",
+      "iribaş",
+      "İRİBAŞ",
+      "I\u{307}ribaş",
+      "i\u{307}ribaş",
+      "iris",
+      "İRİS",
+    ] {
+      expect is_refused(post_species(class.bo, twin), "name_taken")
+    }
+
+    expect is_refused(rename_species(class, species[2].id, "BALIK"), "name_taken")
+    expect is_refused(post_species(class.bo, "Kurbağa", ["iribaş", "İribaş"]), "name_taken")
+    expect rename_species(class, species[0].id, "BALIK").status() == 204
+    expect listed_names(class) == ["BALIK: BALIK", "İribaş: İribaş", "Iris: Iris"]
+  })
+}
+
+test "a missing space, punctuation or an accent makes a different name" {
+  with_server(() => {
+    class = add_class()
+    for pair in [
+      ["Water flea", "Waterflea"],
+      ["Pond skater", "Pond-skater"],
+      ["Rio", "Río"],
+      ["Νερόφιδο", "ΝΕΡΟΦΙΔΟ"],
+    ] {
+      for name in pair { expect post_species(class.ann, name).status() == 201 }
+    }
+  })
+}
+
 test "when several people ask for twin names at once, only one gets theirs" {
   with_server(() => {
     class = add_class()
@@ -740,6 +778,29 @@ test "a name isn't free until the last of its stored twins has gone" {
     expect is_refused(post_species(class.ann, "Fr\u{ad}og"), "name_taken")
     expect rename_species(class, second, "Toad").status() == 204
     expect post_species(class.ann, "Fr\u{ad}og").text_at("name") == "Fr\u{ad}og"
+  })
+}
+
+test "Turkish twins that are already stored keep working, and block a new one" {
+  // These are the keys from before I, i, İ and ı were one letter.
+  rows: Sql = `
+    insert into class (name) values ('Year 5');
+    with added as (
+      insert into species (class_id, name, name_key)
+      values (1, 'Balık', 'balık'), (1, 'BALIK', 'balik'), (1, 'İribaş', U&'i\0307riba\015f')
+      returning *)
+    insert into stage (class_id, species_id, name, name_key, kind)
+    select 1, id, name, name_key, 'consumer' from added order by id
+    `
+  test_db.run(main, database.Migrations.steps[..14], inserts: [rows], () => {
+    class = enrol_class(1, "Year 5")
+    expect listed_names(class) == ["Balık: Balık", "BALIK: BALIK", "İribaş: İribaş"]
+    for stage in 1..=3 { expect see(class.ann, stage).status() == 201 }
+
+    expect is_refused(post_species(class.ann, "iribaş"), "name_taken")
+    expect is_refused(rename_species(class, 2, "balık"), "name_taken")
+    expect rename_species(class, 1, "Balık").status() == 204
+    expect rename_species(class, 2, "Sazan").status() == 204
   })
 }
 
