@@ -812,6 +812,7 @@ const spellings: List<List<Text>> = [
   ["Pondsnail", "Pond\u{200b}snail"],
   ["Éphémère", "e\u{301}phe\u{301}me\u{300}re", "E\u{34f}\u{301}phémère"],
   ["Ephemere"],
+  ["İnci balığı", "inci balığı", "İNCİ BALIĞI", "INCI BALIĞI", "i\u{307}nci baliği"],
 ]
 
 fn draw_name(edit rng: Rng) -> Text { pick(edit rng, pick(edit rng, spellings)) }

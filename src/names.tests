@@ -42,11 +42,17 @@ test "no invisible character counts, wherever it is" {
 }
 
 // The last is Cyrillic.
-table Letter | lower: Str | upper: Str {
-  plain      | "e"        | "E"
-  accented   | "é"        | "E\u{301}"
-  hyphen     | "-"        | "-"
-  look_alike | "\u{435}"  | "\u{415}"
+table Letter   | lower: Str | upper: Str {
+  plain        | "e"        | "E"
+  accented     | "é"        | "E\u{301}"
+  hyphen       | "-"        | "-"
+  english_i    | "i"        | "I"
+  turkish_i    | "i"        | "İ"
+  acute_i      | "í"        | "İ\u{301}"
+  i_dot_below  | "ị"        | "İ\u{323}"
+  dot_on_acute | "í\u{307}" | "Í\u{307}"
+  dotted_z     | "ż"        | "Z\u{307}"
+  look_alike   | "\u{435}"  | "\u{415}"
 }
 
 table Gap   | text: Str                | shows: Bool {
@@ -67,4 +73,40 @@ test "a key has just a name's letters, and the gaps that show between them" (let
   }
 
   expect unicode.nfc(key(typed)) == shown
+}
+
+// These are the four i's, and what can join one or come between it and its dot.
+table Piece      | text: Str {
+  small_i        | "i"
+  capital_i      | "I"
+  dotless_i      | "ı"
+  dotted_capital | "İ"
+  acute_i        | "í"
+  ligature       | "ﬁ"
+  other_letter   | "ş"
+  dot_above      | "\u{307}"
+  dot_below      | "\u{323}"
+  acute          | "\u{301}"
+  invisible      | "\u{34f}"
+  space          | " "
+}
+
+fn in_other_capitals(name: Str) -> List<Text> {
+  turkish_upper = unicode.upper(name.replace("i", "İ"))
+  turkish_lower = unicode.lower(unicode.nfc(name).replace("İ", "i").replace("I", "ı"))
+  [unicode.upper(name), unicode.lower(name), turkish_upper, turkish_lower]
+}
+
+test "a name keeps its key in other capitals, English or Turkish" (pieces: List<Piece>) {
+  name = pieces.map(piece => piece.text).join("")
+  for other in in_other_capitals(name) { expect key(other) == key(name) }
+
+  // So names that are twins by Unicode's default rules are twins here too.
+  expect key(unicode.name_key(name)) == key(name)
+}
+
+test "each of Unicode's letters keeps its key in other capitals" {
+  for letter in chars_with(each("Lowercase", "Uppercase", "Lt")) {
+    for other in in_other_capitals("{letter}") { expect key(other) == key("{letter}") }
+  }
 }
