@@ -14,7 +14,7 @@
 8. Every link has an observation behind it, in its own season.
 9. Once a token has been replaced, nothing more is saved with it, even by a request that was already under way.
 10. Correcting a name changes only names: no id, mark, observation or link, and no saved experiment.
-11. Nobody can add or rename a species, or a stage within a species, so that it differs from another only in case, spacing or invisible characters.
+11. Nobody can add or rename a species, or a stage within a species, so that it differs from another only in spacing, invisible characters or case, whether by English or Turkish rules.
 12. A request that's refused saves nothing.
 13. Looking further ahead only adds losses: `generations` begins with exactly the waves of `now`, and every survivor still has a chain of survivors and hasn't lost its earlier stage.
 14. A stage that doesn't feed is never the eater in an approved link.
@@ -26,7 +26,7 @@
 - A species that lists no life stages gets one, with its own name. Its last stage can't be deleted.
 - When a species has just one stage, and that has exactly the species' old name, renaming the species renames the stage too. No other stage is renamed, and renaming a stage never renames its species.
 - A name is one line of 1 to 60 characters, with no control characters and at least one that shows. A note has at most 1,000 characters, and no NUL. One that breaks these rules gets 400, with its `field`.
-- A name is kept as typed. When names are compared, case, invisible characters and the spaces around them don't count, and any run of spaces, of any kind, counts as one space. A twin gets 409 `name_taken`.
+- A name is kept as typed. When names are compared, case, invisible characters and the spaces around them don't count, and any run of spaces, of any kind, counts as one space. I, i, İ and ı are one letter, also with an accent on them or a dot above that's typed separately. A twin gets 409 `name_taken`.
 - Twins that are already stored stay and keep working, and each blocks a new twin. One can be renamed to a free name or to exactly the name that it has, but not to another spelling of its twin's.
 - The mark of a producer or a basic food is on a life stage, and holds in every season. A marked stage stays fed even if it also eats.
 - A stage grows from at most one other stage of its species. Joins hold in every season, may branch or form a circle, and bring no stage into a web.

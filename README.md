@@ -107,7 +107,7 @@ A season is `spring`, `summer`, `autumn` or `winter`. A list of `items` is a pag
 
 A write takes its settings from its body. A POST, PUT or DELETE that has a query parameter gets 400, with the first one's name as `field`, or 401 without a valid token. A bare `?` is no query, and a read ignores a parameter that it doesn't know.
 
-A species, or a stage within a species, gets 409 `name_taken` if its name differs from another's only in case, spacing or invisible characters. Letters of different alphabets that look alike remain different, so "Frog" can still be listed again with a Cyrillic "о". Spaces and invisible characters are those that Unicode calls white space and default ignorable, which leaves out a symbol that's drawn blank, such as the empty Braille cell.
+A species, or a stage within a species, gets 409 `name_taken` if its name differs from another's only in case, spacing or invisible characters. A name doesn't say its language, so I, i, İ and ı all count as the same letter. That makes twins of "Balık" and "BALIK", but also of different words, such as "Kır" and "Kir". Letters of different alphabets that look alike remain different, so "Frog" can still be listed again with a Cyrillic "о". Spaces and invisible characters are those that Unicode calls white space and default ignorable, which leaves out a symbol that's drawn blank, such as the empty Braille cell.
 
 ## What's proved, and what's tested
 The proofs cover working out an answer from the rows that were read for a season. Reading those rows, and saving and sending the answer, are only tested. Nor is it proved that a request gets an answer: it could still be refused, panic or run out of time.

@@ -96,8 +96,7 @@ fn insert_stage(member: Member, edit tx: Tx, species: Int, name: Str) -> Stage {
 }
 
 // Fails if `name` is the twin of one of `others`. It goes by their names, since an old row's
-// name_key may still have its spacing and invisible characters. The caller has to hold the class's
-// lock.
+// name_key may be from an earlier rule. The caller has to hold the class's lock.
 fn check_name(edit tx: Tx, name: Str, others: sql.Statement<Text>) {
   key = names.key(name)
   if tx.all<Text>(others).any(other => names.key(other) == key) { fail name_taken() }

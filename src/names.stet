@@ -24,8 +24,26 @@ pub fn key(name: Str) -> Text {
     if not is_invisible(c) { shown.push_char(c) }
   }
 
-  unicode.name_key(unicode.words(shown).join(" "))
+  with_plain_i(unicode.name_key(unicode.words(shown).join(" ")))
 }
+
+const dot_above: Char = '\u{307}'
+
+// Turkish pairs I with ı, and İ with i. A name doesn't say its language, so all four are one
+// letter. Folding its case has left ı as it was, and made İ an i with a separate dot.
+fn with_plain_i(folded: Str) -> Text {
+  var plain = "", is_on_i = false
+  for c in unicode.nfd(folded).replace("ı", "i").chars {
+    if is_on_i and c == dot_above { continue }
+    is_on_i = c == 'i' or (is_on_i and goes_before_dot(c))
+    plain.push_char(c)
+  }
+
+  unicode.nfc(plain)
+}
+
+// NFD puts some accents, such as those below a letter, between it and its dot.
+fn goes_before_dot(c: Char) -> Bool { unicode.nfd("{dot_above}{c}") == "{c}{dot_above}" }
 
 // A new name can't have a control character, but a stored one may.
 fn is_invisible(c: Char) -> Bool {
