@@ -1,17 +1,9 @@
 #!/usr/bin/env python3
 """Approves in one go all the links that a class may have, whatever Postgres knows of its tables."""
-import os
-import subprocess
-
-from served import ADMIN, all_items, call, post, run, slowest
+from served import ADMIN, all_items, call, post, psql, run, slowest
 
 STAGES, LINKS, OBSERVATIONS_EACH = 500, 10_000, 2_000
 MOST_SECONDS = 10
-
-
-def psql(statement):
-    command = ["psql", "-Xq", "-v", "ON_ERROR_STOP=1", os.environ["DATABASE_URL"]]
-    subprocess.run(command, input=statement, text=True, check=True)
 
 
 def fill_and_approve(season):

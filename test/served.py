@@ -4,18 +4,29 @@ import json
 import os
 import secrets
 import subprocess
+import threading
 import time
 
 ADMIN = secrets.token_hex(16)
-connection = http.client.HTTPConnection("127.0.0.1", int(os.environ["PORT"]), timeout=60)
 slowest = {}
+
+
+class Client(threading.local):
+    """Gives each thread a connection of its own."""
+
+    def __init__(self):
+        port = int(os.environ["PORT"])
+        self.connection = http.client.HTTPConnection("127.0.0.1", port, timeout=60)
+
+
+client = Client()
 
 
 def call(token, method, path, body=None, status=200):
     began = time.monotonic()
     headers = {"authorization": f"Bearer {token}", "content-type": "application/json"}
-    connection.request(method, path, None if body is None else json.dumps(body), headers)
-    reply = connection.getresponse()
+    client.connection.request(method, path, None if body is None else json.dumps(body), headers)
+    reply = client.connection.getresponse()
     text = reply.read()
     assert reply.status == status, (method, path, reply.status, text[:300])
     route = method + " " + "/".join(p for p in path.split("?")[0].split("/") if not p.isdigit())
@@ -39,12 +50,17 @@ def all_items(token, path):
         yield from page["items"]
 
 
+def psql(statement):
+    command = ["psql", "-Xq", "-v", "ON_ERROR_STOP=1", os.environ["DATABASE_URL"]]
+    subprocess.run(command, input=statement, text=True, check=True)
+
+
 def wait_until_ready():
     for _ in range(300):
         try:
             return call(ADMIN, "GET", "/classes")
         except ConnectionError:
-            connection.close()
+            client.connection.close()
             time.sleep(0.1)
     raise TimeoutError("the server didn't start")
 
