@@ -1,0 +1,81 @@
+#!/usr/bin/env python3
+"""Times lessons with drawn spreads of observations, whatever Postgres knows of its tables."""
+import random
+
+from lessons import OBSERVATIONS_EACH, PUPILS, STAGES, FullClass, within
+from served import post, psql, run
+
+SEASONS = ["spring", "summer", "autumn", "winter"]
+TABLES = ["observation", "link", "stage", "species"]
+
+# After these, Postgres has statistics on no class or only on the one before, then on this class
+# too, and then it can also read from an index alone.
+UPKEEP = ["", f"analyze {', '.join(TABLES)}", f"vacuum {', '.join(TABLES)}"]
+
+
+def next_class():
+    psql("truncate observation, link")
+    return FullClass()
+
+
+def try_sightings(draw, stage_count):
+    full = next_class()
+    seasons = draw.sample(SEASONS, draw.randint(1, len(SEASONS)))
+    stages = draw.sample(full.stages, stage_count)
+
+    # Either everyone goes round the stages, or they're seen one after another.
+    place = draw.choice([f"n % {stage_count}", f"ntile({stage_count}) over () - 1"])
+    print(f"{stage_count} stages in {seasons}, by {place}")
+    psql(f"""
+        insert into observation (class_id, observer_id, season, stage_id, note)
+        select class_id, id, (array{seasons})[1 + id % {len(seasons)}],
+          (array{stages})[1 + {place}], ''
+        from (
+          select * from person, generate_series(1, {OBSERVATIONS_EACH}) n
+          where class_id = {full.id} and role = 'pupil' order by n) turns""")
+
+    webs = {season: set(stages if season in seasons else []) for season in SEASONS}
+    webs["spring"].update(full.stages[:2])
+    for upkeep in UPKEEP:
+        psql(upkeep)
+        full.hold_lesson(len(webs["spring"]))
+        for season, expected in webs.items():
+            web = within(3, full.teacher, "GET", f"/seasons/{season}/web")["stages"]
+            assert [stage["id"] for stage in web] == sorted(expected)
+
+
+def try_one_meal():
+    """Everyone sees the same meal, and then the teacher sees a page of others."""
+    full = next_class()
+    food, eater = full.stages[:2]
+    psql(f"""
+        insert into observation (class_id, observer_id, season, stage_id, food_id, note)
+        select class_id, id, 'spring', {eater}, {food}, ''
+        from person, generate_series(1, {OBSERVATIONS_EACH})
+        where class_id = {full.id} and role = 'pupil';
+        analyze observation""")
+    for other in full.stages[2:101]:
+        post(full.teacher, "/observations", {"season": "spring", "stage": other, "eating": food})
+
+    links = within(1, full.teacher, "GET", "/links")["items"]
+    assert [link["observations"] for link in links] == [PUPILS * OBSERVATIONS_EACH + 1] + [1] * 99
+    full.hold_lesson(web_size=101)
+
+
+def try_all():
+    for table in TABLES:
+        psql(f"alter table {table} set (autovacuum_enabled = off)")
+
+    # Checking the rules and these keys for each row would take most of the script's time.
+    psql("alter table observation disable trigger user; alter table link disable trigger user")
+    for column in ["observer_id", "stage_id"]:
+        psql(f"alter table observation drop constraint observation_class_id_{column}_fkey")
+
+    draw = random.Random(1)
+    for stage_count in [1, 12, STAGES]:
+        try_sightings(draw, stage_count)
+
+    try_one_meal()
+
+
+run(try_all)
