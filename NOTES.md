@@ -21,6 +21,7 @@
 15. Approving in one go never overturns a rejection, and never touches another season's links.
 16. Its reply's `approved` lists exactly the links whose status the request changed.
 17. A write that has a query parameter is refused, and saves nothing.
+18. Within the limits, a season's web, its chains and an experiment stay quick, however the observations are spread over stages and seasons.
 
 ## Other rules
 - A species that lists no life stages gets one, with its own name. Its last stage can't be deleted.

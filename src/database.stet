@@ -153,5 +153,19 @@ pub Migrations is db.Schema {
           add column span text not null default 'now' check (span in ('now', 'generations'))
         """,
     ),
+    // A web looks up observations for each stage, and a page of links for each link. If Postgres
+    // finds that only a few stages were seen, it expects any stage to be common, and scans the
+    // table for each of the others. So this has it plan as for a class's most stages, and use the
+    // index. It takes effect when the table is analyzed, but Postgres plans better for an empty
+    // table that never has been.
+    db.step(
+      "expect_many_observed_stages",
+      """
+        alter table observation alter column stage_id set (n_distinct = 500);
+        do $$ begin
+          if exists (select 1 from observation) then analyze observation; end if;
+        end $$
+        """,
+    ).ignorable(),
   ]
 }

@@ -12,6 +12,7 @@ import server/scenarios {
 import server/test_db
 import server/two_worlds
 import ./class_model { Records }
+import ./quotas { Quota }
 
 with scenarios
 
@@ -373,6 +374,26 @@ test "a season's web has what was seen in it, and the food of its approved links
         + `"kind":"consumer","foods":[2],"is_fed":true,"shortest_chain":[2,4]}`
     expect class.ann.get("/seasons/summer/web").body == `{"season":"summer","stages":[]}`
     expect class.ann.get("/seasons/monsoon/web").status() == 404
+  })
+}
+
+// test/any_spread.py times what depends on this, but only on a new database.
+test "an older database is planned for the most stages as soon as the server has started" {
+  rows: Sql = `
+    insert into class (name) values ('Year 5');
+    insert into person (class_id, name, role, token_hash) values (1, 'Cy', 'pupil', 'hash');
+    with added as (insert into species (class_id, name, name_key) values (1, 'Algae', 'algae'))
+    insert into stage (class_id, species_id, name, name_key, kind)
+    values (1, 1, 'Algae', 'algae', 'producer');
+    insert into observation (class_id, observer_id, season, stage_id, note)
+    values (1, 1, 'spring', 1, '')
+    `
+  test_db.run(main, database.Migrations.steps[..14], inserts: [rows], () => {
+    planned = test_db.rows("""
+      select n_distinct::bigint from pg_stats
+      where tablename = 'observation' and attname = 'stage_id'
+      """)
+    expect planned == [["{Quota.stages.most}"]]
   })
 }
 
