@@ -1,7 +1,7 @@
 # Notes
 
 ## Open questions about the spec
-- What should approving in one go do with a pending link whose eater doesn't feed? The ticket approves every link that enough people saw, but rule 14 forbids that one. For now it stays pending and is listed in `pending`, and the rest are approved. The other choice is to refuse the whole request with 409 `does_not_feed`.
+None.
 
 ## Rules that must always hold
 1. A creature is fed exactly when some chain leads from it to a producer or another basic food. No loop of eating and growing feeds itself.

@@ -13,6 +13,8 @@ Postgres 14 or later has to be installed.
 
 HOST and PORT say where it listens, and HOSTS lists the names that it answers to.
 
+Classes share a server's 16 database connections, and each can use eight, so several stalled classes can hold up the rest. To allow more, set SQL_POOL, as in `SQL_POOL=48`, and keep the total for all servers under Postgres's `max_connections`.
+
 Nothing limits the bytes that are stored, or the writes in a day, so watch the database's disk. The reply to each write that has an `Idempotency-Key` is kept there for a day. On the largest web, that comes to about 270 MB for one pupil's 500 experiments, and so about 54 GB for a class of 200, on top of the experiments themselves. Even that isn't a ceiling, since a teacher's edits have no quota, and deleting experiments makes room for more.
 
 ## A first lesson
@@ -75,7 +77,7 @@ The lesson goes on, with a summer pond dip. The teacher rejects the link that's 
     send $TEACHER POST /seasons/summer/approvals '{"seen_by": 2}'  # {"approved":[4],"pending":[5]}
     send $TEACHER POST /seasons/summer/approvals '{}'              # {"approved":[5],"pending":[]}
 
-`approved` has the links that this request approved, and `pending` has all of that season's that are still pending. Both are in ascending order, and neither is paged. A link whose eater is `non_feeding` stays pending, however many people saw it.
+`approved` has the links that this request approved, and `pending` has all of that season's that are still pending. Both are in ascending order, and neither is paged. A link whose eater is `non_feeding` stays pending, however many people saw it, and the rest are still approved.
 
 ## Routes
 Every route but `GET /healthz` takes a bearer token. A teacher's or a pupil's token also says which class it's about. "Class" below means any teacher or pupil.
@@ -107,7 +109,15 @@ A season is `spring`, `summer`, `autumn` or `winter`. A list of `items` is a pag
 
 A write takes its settings from its body. A POST, PUT or DELETE that has a query parameter gets 400, with the first one's name as `field`, or 401 without a valid token. A bare `?` is no query, and a read ignores a parameter that it doesn't know.
 
-A species, or a stage within a species, gets 409 `name_taken` if its name differs from another's only in case, spacing or invisible characters. A name doesn't say its language, so I, i, İ and ı all count as the same letter. That makes twins of "Balık" and "BALIK", but also of different words, such as "Kır" and "Kir". Letters of different alphabets that look alike remain different, so "Frog" can still be listed again with a Cyrillic "о". Spaces and invisible characters are those that Unicode calls white space and default ignorable, which leaves out a symbol that's drawn blank, such as the empty Braille cell.
+A species, or a stage within a species, gets 409 `name_taken` if its name differs from another's only in case, spacing or invisible characters. Spacing means only the number and kind of spaces in a gap, and those around a name. A name doesn't say its language, so I, i, İ and ı all count as the same letter. That makes twins of "Balık" and "BALIK", but also of different words, such as "Kır" and "Kir".
+
+Names are different if they differ by a missing space, punctuation, an accent or characters that merely look alike. So "Waterflea" can be listed beside "Water flea", and "Frog" again with a Cyrillic "о". Spaces and invisible characters are those that Unicode calls white space and default ignorable, which leaves out a symbol that's drawn blank, such as the empty Braille cell.
+
+## Other limits
+- A rejection goes with its link's last observation. To keep the rejection, keep the observation.
+- A pupil may repeat an experiment after seeing its answer, and the teacher sees both.
+- Pages of chains may miss a chain that's added between them.
+- Renaming a species that has several stages renames none of them.
 
 ## What's proved, and what's tested
 The proofs cover working out an answer from the rows that were read for a season. Reading those rows, and saving and sending the answer, are only tested. Nor is it proved that a request gets an answer: it could still be refused, panic or run out of time.
@@ -140,7 +150,9 @@ The rest is only tested:
 - That experiments leave the records as they were, who may do what on each route, pupils writing at the same time, retries, a database outage, and a class with the most stages, links and observations that it may have.
 - That joins and kinds are refused with the right codes, even when they race with a delete or an approval. That a database from before life cycles reads as it did, and that an experiment on a life cycle of 498 stages takes under two seconds, even with 10,000 links.
 - That approving in one go never overturns a rejection or touches another season's links, and that `approved` lists exactly the links that changed. Generated lessons are compared with a model, and the request is raced with another, with a rejection and with marking an eater `non_feeding`. That it approves 10,000 links in under ten seconds.
-- That twin names are refused, even beside stored twins or when they're sent at once, and that correcting a name changes only the right names. Generated edits of the list of species are compared with a model, and names are compared with each of Unicode's spaces and invisible characters in them.
+- That twin names are refused, even beside stored twins or when they're sent at once, and that correcting a name changes only the right names. Generated edits of the list of species are compared with a model, and names are compared with each of Unicode's spaces and invisible characters in them. That drawn names, and each of Unicode's letters, are twins of themselves in English and Turkish capitals.
+- That every write refuses a query parameter by its name, and saves nothing.
+- That with 400,000 observations, a web or its chains take under three seconds, and thirty experiments at once under ten. That's tried with several spreads over stages and seasons, and with Postgres's statistics missing, stale and fresh.
 - That a refused edit or observation saves nothing, and that refusing a badly formed name or note names its field.
 - That a replaced token stops a request that's under way, on every route.
 - That a busy class doesn't keep another waiting, and one pupil can't block their classmates. That a request whose turn hasn't come in 30 seconds gets 503 `busy` and saves nothing, on each of a class's routes.
