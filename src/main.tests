@@ -141,8 +141,6 @@ fn put_kind(by: TestClient, stage: Int, kind: Str) -> Reply {
   by.put("/stages/{stage}/kind", json.object().put("kind", kind).finish())
 }
 
-fn mark(by: TestClient, stage: Int, kind: Str) -> Int { put_kind(by, stage, kind).status() }
-
 test "a species has separate life stages, or one with its own name" {
   with_server(() => {
     class = add_class()
@@ -186,7 +184,7 @@ test "only a teacher marks a basic food, renames or deletes" {
     expect class.ann.post("/species", `{"name":"Moss","kind":"producer"}`).status() == 400
 
     for (by, status) in [(class.ann, 403), (class.teacher, 204)] {
-      expect mark(by, mat, "producer") == status
+      expect put_kind(by, mat, "producer").status() == status
       expect by.put("/species/{algae.id}/name", named("Algae")).status() == status
       expect by.put("/stages/{mat}/name", named("film")).status() == status
       expect by.delete("/stages/{spore}").status() == status
@@ -197,7 +195,7 @@ test "only a teacher marks a basic food, renames or deletes" {
     expect class.teacher.delete("/stages/{mat}").text_at("code") == "last_stage"
     expect class.ann.delete("/species/{algae.id}").status() == 403
     expect class.teacher.delete("/species/{algae.id}").status() == 204
-    expect mark(class.teacher, mat, "producer") == 404
+    expect put_kind(class.teacher, mat, "producer").status() == 404
   })
 }
 
@@ -215,8 +213,6 @@ fn see_eating(by: TestClient, eater: Int, food: Int, season: Str = "spring") -> 
 fn put_status(by: TestClient, link: Int, status: Str) -> Reply {
   by.put("/links/{link}/status", json.object().put("status", status).finish())
 }
-
-fn review(by: TestClient, link: Int, status: Str) -> Int { put_status(by, link, status).status() }
 
 fn add_stage(class: Class, name: Str) -> Int { add_species(class.ann, name).stages[0] }
 
@@ -267,8 +263,8 @@ test "only a teacher decides on a link, and seeing it again doesn't undo that" {
     class = add_class()
     (snail, algae) = (add_stage(class, "Snail"), add_stage(class, "Algae"))
     _ = see_eating(class.ann, algae, snail)
-    expect review(class.ann, 1, "approved") == 403
-    expect review(class.teacher, 1, "rejected") == 204
+    expect put_status(class.ann, 1, "approved").status() == 403
+    expect put_status(class.teacher, 1, "rejected").status() == 204
     _ = see_eating(class.bo, algae, snail)
     _ = see_eating(class.bo, algae, snail, "summer")
 
@@ -329,7 +325,7 @@ test "a retry doesn't record an observation twice, even if a reply is lost" {
 fn add_link(class: Class, eater: Int, food: Int, season: Str = "spring") {
   expect see_eating(class.ann, eater, food, season).status() == 201
   link = class.teacher.get("/links?status=pending").int_at("items.0.id")
-  expect review(class.teacher, link, "approved") == 204
+  expect put_status(class.teacher, link, "approved").status() == 204
 }
 
 fn is_first_stage_fed(class: Class, season: Str = "spring") -> Bool {
@@ -346,12 +342,12 @@ test "only approved links of that season feed anyone, and only from a marked foo
     _ = see(class.ann, algae, "winter")
 
     for (kind, is_fed) in [("consumer", false), ("basic_food", true), ("producer", true)] {
-      expect mark(class.teacher, algae, kind) == 204
+      expect put_kind(class.teacher, algae, kind).status() == 204
       expect is_first_stage_fed(class) == is_fed and not is_first_stage_fed(class, "winter")
     }
 
     for (status, is_fed) in [("pending", false), ("rejected", false), ("approved", true)] {
-      expect review(class.teacher, 1, status) == 204
+      expect put_status(class.teacher, 1, status).status() == 204
       expect is_first_stage_fed(class) == is_fed
     }
   })
@@ -363,7 +359,7 @@ test "a season's web has what was seen in it, and the food of its approved links
     shark = add_stage(class, "Shark")
     algae = add_stage(class, "Algae")
     tadpole = add_species(class.ann, "Frog", ["adult", "tadpole"]).stages[1]
-    _ = mark(class.teacher, algae, "producer")
+    expect put_kind(class.teacher, algae, "producer").status() == 204
     add_link(class, tadpole, algae)
     _ = see_eating(class.bo, tadpole, shark)
 
@@ -413,8 +409,8 @@ fn stock_pond(class: Class, prefix: Str = "") -> Pond {
   leaves = add_stage(class, "{prefix}Dead leaves")
   (algae, snail, beetle) = (pond.algae.stages[0], pond.snail.stages[0], pond.beetle.stages[0])
   (tadpole, frog) = (pond.frog.stages[0], pond.frog.stages[1])
-  _ = mark(class.teacher, algae, "producer")
-  _ = mark(class.teacher, leaves, "basic_food")
+  expect put_kind(class.teacher, algae, "producer").status() == 204
+  expect put_kind(class.teacher, leaves, "basic_food").status() == 204
   for (eater, food) in [
     (tadpole, algae),
     (snail, algae),
@@ -452,27 +448,23 @@ test "a season's chains are listed a page at a time" {
     expect class.ann.get("/seasons/spring/chains?after=1-x").status() == 400
 
     // This is the link from snails to algae.
-    _ = review(class.teacher, 2, "rejected")
+    expect put_status(class.teacher, 2, "rejected").status() == 204
     expect class.ann.get(next_page).text_at("code") == "web_changed"
   })
 }
 
 // ## Experiments
 
-fn remove(by: TestClient, species: Species, prediction: [Int], season: Str = "spring") -> Reply {
-  body =
-    json.object().put("season", season).put("species", species.id).put("prediction", prediction)
-  by.post("/experiments", body.finish())
-}
-
-fn remove_for(
-  span: Str,
+// The request leaves `span` out unless it's given.
+fn post_experiment(
   by: TestClient,
-  species: Species,
+  species: Int,
   prediction: [Int] = [],
+  span: Str? = none,
   season: Str = "spring",
 ) -> Reply {
-  body = json.object().put("season", season).put("span", span).put("species", species.id)
+  var body = json.object().put("season", season).put("species", species)
+  if span is some(given) { body = body.put("span", given) }
   by.post("/experiments", body.put("prediction", prediction).finish())
 }
 
@@ -491,7 +483,7 @@ test "an experiment answers with waves, and compares them with the prediction" {
     (tadpole, snail) = (pond.frog.stages[0], pond.snail.stages[0])
 
     // The adult frogs still have snails, which still have dead leaves.
-    ran = remove(class.ann, pond.algae, [tadpole, snail, tadpole])
+    ran = post_experiment(class.ann, pond.algae.id, [tadpole, snail, tadpole])
     expect names_at(ran, "outcome.removed") == "Algae"
     expect waves_in(ran) == ["tadpole", "Beetle"]
     expect names_at(ran, "outcome.already_unfed") == "Leech"
@@ -499,14 +491,14 @@ test "an experiment answers with waves, and compares them with the prediction" {
     expect names_at(ran, "outcome.prediction.wrong") == "Snail"
     expect names_at(ran, "outcome.prediction.missed") == "Beetle"
 
-    expect waves_in(remove(class.ann, pond.heron, [])).is_empty()
+    expect waves_in(post_experiment(class.ann, pond.heron.id)).is_empty()
   })
 }
 
 test "removing a species removes all of its stages" {
   with_server(() => {
     class = add_class()
-    ran = remove(class.ann, stock_pond(class).frog, [])
+    ran = post_experiment(class.ann, stock_pond(class).frog.id)
     expect names_at(ran, "outcome.removed") == "tadpole, adult"
     expect waves_in(ran) == ["Beetle, Heron"]
   })
@@ -520,7 +512,7 @@ test "a loop that's cut off falls in one wave" {
     add_link(class, nymph, pond.beetle.stages[0])
     add_link(class, pond.beetle.stages[0], nymph)
     add_link(class, nymph, nymph)
-    expect waves_in(remove(class.ann, pond.algae, [])) == ["tadpole", "Beetle, Nymph"]
+    expect waves_in(post_experiment(class.ann, pond.algae.id)) == ["tadpole", "Beetle, Nymph"]
   })
 }
 
@@ -530,10 +522,10 @@ test "an experiment has to be about that season's web" {
     pond = stock_pond(class)
     unseen = add_species(class.ann, "Otter")
     for (refused, field) in [
-      (remove(class.ann, pond.algae, [], "winter"), "species"),
-      (remove(class.ann, unseen, []), "species"),
-      (remove(class.ann, pond.algae, unseen.stages), "prediction"),
-      (remove(class.ann, pond.algae, pond.algae.stages), "prediction"),
+      (post_experiment(class.ann, pond.algae.id, season: "winter"), "species"),
+      (post_experiment(class.ann, unseen.id), "species"),
+      (post_experiment(class.ann, pond.algae.id, unseen.stages), "prediction"),
+      (post_experiment(class.ann, pond.algae.id, pond.algae.stages), "prediction"),
       (class.ann.post("/experiments", `{"season":"spring","species":1}`), "prediction"),
     ] {
       expect refused.status() == 400 and refused.text_at("field") == field
@@ -557,10 +549,10 @@ test "experiments alter no records, and don't affect one another" {
     class = add_class()
     pond = stock_pond(class)
     before = class_records()
-    alone = remove(class.ann, pond.algae, []).json_at("outcome")
+    alone = post_experiment(class.ann, pond.algae.id).json_at("outcome")
 
     tried = [pond.frog, pond.algae, pond.snail, pond.beetle]
-    outcomes = tasks.map_index(4, at => remove(class.bo, tried[at], []).json_at("outcome"))
+    outcomes = tasks.map_index(4, at => post_experiment(class.bo, tried[at].id).json_at("outcome"))
     expect outcomes[1] == alone
     expect class_records() == before
   })
@@ -570,10 +562,10 @@ test "an experiment is kept as it was run, for its author and the teacher" {
   with_server(() => {
     class = add_class()
     pond = stock_pond(class)
-    ran = remove(class.ann, pond.algae, pond.beetle.stages)
+    ran = post_experiment(class.ann, pond.algae.id, pond.beetle.stages)
     path = "/experiments/{ran.int_at("id")}"
     add_link(class, pond.beetle.stages[0], pond.snail.stages[0])
-    expect waves_in(remove(class.bo, pond.algae, [])) == ["tadpole"]
+    expect waves_in(post_experiment(class.bo, pond.algae.id)) == ["tadpole"]
 
     expect class.ann.get(path).body == ran.body and class.teacher.get(path).body == ran.body
     expect class.bo.get(path).status() == 404
@@ -614,9 +606,9 @@ test "correcting a species' name corrects the stage that's named after it, but n
   with_server(() => {
     class = add_class()
     algae = add_species(class.ann, "Algea")
-    _ = mark(class.teacher, algae.stages[0], "producer")
+    expect put_kind(class.teacher, algae.stages[0], "producer").status() == 204
     add_link(class, add_stage(class, "Snail"), algae.stages[0])
-    ran = remove(class.ann, algae, [])
+    ran = post_experiment(class.ann, algae.id)
     expect rename_species(class, algae.id, "Algae").status() == 204
 
     expect class.bo.get("/species").json_at("species.0")
@@ -893,7 +885,7 @@ test "each edit of the list of species does what a model does, or is refused and
   set_time_limit(10m)
   with_distinct_ids(() => {
     class = add_class()
-    _ = remove(class.ann, stock_small_pond(class).0, [])
+    _ = post_experiment(class.ann, stock_small_pond(class).0.id)
     before = pond_work()
     var rng = random.new(seed), listed = catalog_of(class)
     for _ in 0..30 {
@@ -923,11 +915,11 @@ fn pond_work() -> List<List<List<Text?>>> {
 
 // ## Life cycles
 
-fn join(by: TestClient, stage: Int, earlier: Int) -> Reply {
+fn put_join(by: TestClient, stage: Int, earlier: Int) -> Reply {
   by.put("/stages/{stage}/grows_from", json.object().put("stage", earlier).finish())
 }
 
-fn unjoin(by: TestClient, stage: Int) -> Int { by.delete("/stages/{stage}/grows_from").status() }
+fn delete_join(by: TestClient, stage: Int) -> Reply { by.delete("/stages/{stage}/grows_from") }
 
 // Each is a stage and the one that it grows from.
 fn listed_joins(class: Class) -> List<(Int, Int)> {
@@ -957,8 +949,8 @@ fn stock_living_pond(class: Class) -> LivingPond {
   (newt, snake) = (add_species(class.ann, "Newt"), add_stage(class, "Snake"))
   [larva, pupa, adult_midge] = midge.stages else panic("it has three stages")
   [spawn, tadpole, adult_frog] = frog.stages else panic("it has three stages")
-  _ = mark(class.teacher, algae.stages[0], "producer")
-  _ = mark(class.teacher, leaves, "basic_food")
+  expect put_kind(class.teacher, algae.stages[0], "producer").status() == 204
+  expect put_kind(class.teacher, leaves, "basic_food").status() == 204
   for (eater, food) in [
     (larva, leaves),
     (tadpole, algae.stages[0]),
@@ -976,11 +968,11 @@ fn stock_living_pond(class: Class) -> LivingPond {
     (adult_frog, tadpole),
     (spawn, adult_frog),
   ] {
-    expect join(class.teacher, stage, earlier).status() == 204
+    expect put_join(class.teacher, stage, earlier).status() == 204
   }
 
   for stage in [pupa, adult_midge, spawn] {
-    expect mark(class.teacher, stage, "non_feeding") == 204
+    expect put_kind(class.teacher, stage, "non_feeding").status() == 204
   }
 
   LivingPond { algae, midge, frog, newt, larva, pupa, adult_midge, spawn, tadpole, adult_frog }
@@ -997,10 +989,10 @@ test "a teacher sets, replaces and clears the one stage that another grows from"
   with_server(() => {
     class = add_class()
     _ = add_species(class.ann, "Newt", ["egg", "eft", "adult"])
-    for stage in [2, 3] { expect join(class.teacher, stage, 1).status() == 204 }
+    for stage in [2, 3] { expect put_join(class.teacher, stage, 1).status() == 204 }
     expect listed_joins(class) == [(2, 1), (3, 1)]
-    expect join(class.teacher, 3, 2).status() == 204
-    for _ in 0..2 { expect unjoin(class.teacher, 2) == 204 }
+    expect put_join(class.teacher, 3, 2).status() == 204
+    for _ in 0..2 { expect delete_join(class.teacher, 2).status() == 204 }
 
     expect class.bo.get("/species").json_at("species.0.stages")
       == `[{"id":1,"species":1,"name":"egg","kind":"consumer"},`
@@ -1028,8 +1020,8 @@ test "a stage only grows from another of its species, and only its own teacher s
 
     expect class.teacher.put("/stages/{pond.tadpole}/grows_from", `{}`).text_at("field") == "stage"
     for (by, status) in [(class.ann, 403), (other.teacher, 404)] {
-      expect join(by, pond.tadpole, pond.adult_frog).status() == status
-      expect unjoin(by, pond.tadpole) == status
+      expect put_join(by, pond.tadpole, pond.adult_frog).status() == status
+      expect delete_join(by, pond.tadpole).status() == status
     }
 
     expect class_records() == before
@@ -1045,12 +1037,12 @@ test "a stage that another grows from can't be deleted, but its whole species ca
     }
 
     expect class_records() == before
-    expect join(class.teacher, pond.adult_midge, pond.larva).status() == 204
+    expect put_join(class.teacher, pond.adult_midge, pond.larva).status() == 204
     expect class.teacher.delete("/stages/{pond.pupa}").status() == 204
 
     toad = add_species(class.ann, "Toad", ["spawn", "adult"])
     for at, stage in toad.stages {
-      expect join(class.teacher, stage, toad.stages[1 - at]).status() == 204
+      expect put_join(class.teacher, stage, toad.stages[1 - at]).status() == 204
     }
 
     expect class.teacher.delete("/species/{toad.id}").status() == 204
@@ -1064,7 +1056,7 @@ test "a stage that's joined to as it's deleted ends up joined or gone" {
     statuses = simulate(
       only: [],
       () => tasks.all(
-        () => join(class.teacher, 2, 1).status(),
+        () => put_join(class.teacher, 2, 1).status(),
         () => class.teacher.delete("/stages/1").status(),
       ),
     )
@@ -1078,12 +1070,14 @@ test "a stage that doesn't feed may be seen eating, but that link can't be appro
     expect see_eating(class.bo, pond.adult_midge, pond.algae.stages[0]).status() == 201
     (link, before) = (class.bo.get("/links?status=pending").int_at("items.0.id"), class_records())
     expect is_refused(put_status(class.teacher, link, "approved"), "does_not_feed")
-    expect review(add_class("Year 6").teacher, link, "approved") == 404
+    expect put_status(add_class("Year 6").teacher, link, "approved").status() == 404
     expect class_records() == before
-    for status in ["rejected", "pending"] { expect review(class.teacher, link, status) == 204 }
+    for status in ["rejected", "pending"] {
+      expect put_status(class.teacher, link, status).status() == 204
+    }
 
-    expect mark(class.teacher, pond.adult_midge, "consumer") == 204
-    expect review(class.teacher, link, "approved") == 204
+    expect put_kind(class.teacher, pond.adult_midge, "consumer").status() == 204
+    expect put_status(class.teacher, link, "approved").status() == 204
   })
 }
 
@@ -1094,13 +1088,13 @@ test "the eater of an approved link, in any season, can't be marked as not feedi
     (other, before) = (add_class("Year 6"), class_records())
     for eater in [pond.tadpole, leech] {
       expect is_refused(put_kind(class.teacher, eater, "non_feeding"), "does_not_feed")
-      expect mark(other.teacher, eater, "non_feeding") == 404
+      expect put_kind(other.teacher, eater, "non_feeding").status() == 404
     }
 
     expect class_records() == before
     link = class.bo.get("/links?season=winter").int_at("items.0.id")
-    expect review(class.teacher, link, each("pending", "rejected")) == 204
-    expect mark(class.teacher, leech, "non_feeding") == 204
+    expect put_status(class.teacher, link, each("pending", "rejected")).status() == 204
+    expect put_kind(class.teacher, leech, "non_feeding").status() == 204
   })
 }
 
@@ -1180,7 +1174,7 @@ test "a larva that's only fed in spring doesn't support a summer adult" {
 
 // The larva eats spawn in place of dead leaves.
 fn close_the_circle(class: Class, pond: LivingPond) {
-  expect review(class.teacher, 1, "rejected") == 204
+  expect put_status(class.teacher, 1, "rejected").status() == 204
   add_link(class, pond.larva, pond.spawn)
 }
 
@@ -1194,9 +1188,9 @@ test "a circle of eating and growing doesn't feed itself" {
 test "a stage that doesn't feed is unfed if none before it does" {
   is_circle = each(false, true)
   with_living_pond((class, pond) => {
-    expect unjoin(class.teacher, pond.pupa) == 204
+    expect delete_join(class.teacher, pond.pupa).status() == 204
     if is_circle {
-      expect join(class.teacher, pond.pupa, pond.adult_midge).status() == 204
+      expect put_join(class.teacher, pond.pupa, pond.adult_midge).status() == 204
     }
 
     _ = see(class.ann, pond.pupa)
@@ -1220,11 +1214,11 @@ fn marks_in(reply: Reply) -> List<Text> {
 test "losing midges starves the frogs now, and leaves no tadpoles later" {
   with_living_pond((class, pond) => {
     (guesses, before) = ([pond.adult_frog, pond.tadpole], class_records())
-    now = remove(class.ann, pond.midge, guesses)
+    now = post_experiment(class.ann, pond.midge.id, guesses)
     expect caused_waves(now) == ["hunger: adult frog", "hunger: spawn, Snake", "hunger: Newt"]
     expect marks_in(now) == ["adult frog", "tadpole", "spawn, Snake, Newt"]
 
-    later = remove_for("generations", class.ann, pond.midge, guesses)
+    later = post_experiment(class.ann, pond.midge.id, guesses, span: "generations")
     expect caused_waves(later) == caused_waves(now) + ["no_young: tadpole"]
     expect marks_in(later) == ["adult frog, tadpole", "", "spawn, Snake, Newt"]
     expect class_records() == before
@@ -1246,13 +1240,15 @@ const waves_without_algae: List<Text> = [
 
 test "frogs don't outlive their tadpoles, and a later join or kind alters no saved experiment" {
   with_living_pond((class, pond) => {
-    expect caused_waves(remove_for("now", class.ann, pond.algae)) == ["hunger: tadpole"]
-    ran = remove_for("generations", class.ann, pond.algae)
+    expect caused_waves(post_experiment(class.ann, pond.algae.id, span: "now"))
+      == ["hunger: tadpole"]
+    ran = post_experiment(class.ann, pond.algae.id, span: "generations")
     expect caused_waves(ran) == waves_without_algae
 
-    expect unjoin(class.teacher, pond.adult_frog) == 204
-    expect caused_waves(remove_for("generations", class.ann, pond.algae)) == ["hunger: tadpole"]
-    expect mark(class.teacher, pond.spawn, "consumer") == 204
+    expect delete_join(class.teacher, pond.adult_frog).status() == 204
+    expect caused_waves(post_experiment(class.ann, pond.algae.id, span: "generations"))
+      == ["hunger: tadpole"]
+    expect put_kind(class.teacher, pond.spawn, "consumer").status() == 204
     expect class.ann.get("/experiments/{ran.int_at("id")}").body == ran.body
   })
 }
@@ -1260,9 +1256,9 @@ test "frogs don't outlive their tadpoles, and a later join or kind alters no sav
 test "a stage whose young were all unfed to begin with isn't lost for want of them" {
   with_living_pond((class, pond) => {
     close_the_circle(class, pond)
-    expect caused_waves(remove_for("generations", class.ann, pond.newt)).is_empty()
+    expect caused_waves(post_experiment(class.ann, pond.newt.id, span: "generations")).is_empty()
 
-    ran = remove_for("generations", class.ann, pond.algae)
+    ran = post_experiment(class.ann, pond.algae.id, span: "generations")
     expect caused_waves(ran) == ["hunger: tadpole"]
     expect names_at(ran, "outcome.already_unfed")
       == "larva, adult midge, spawn, adult frog, Newt, Snake"
@@ -1272,17 +1268,18 @@ test "a stage whose young were all unfed to begin with isn't lost for want of th
 test "an absent or unfed stage is passed over, and even a basic food needs its earlier stage" {
   with_living_pond((class, pond) => {
     froglet = class.ann.post("/species/{pond.frog.id}/stages", named("froglet")).int_at("id")
-    expect join(class.teacher, froglet, pond.tadpole).status() == 204
-    expect join(class.teacher, pond.adult_frog, froglet).status() == 204
-    expect caused_waves(remove_for("generations", class.ann, pond.algae)) == waves_without_algae
+    expect put_join(class.teacher, froglet, pond.tadpole).status() == 204
+    expect put_join(class.teacher, pond.adult_frog, froglet).status() == 204
+    expect caused_waves(post_experiment(class.ann, pond.algae.id, span: "generations"))
+      == waves_without_algae
 
     _ = see(class.ann, froglet)
-    ran = remove_for("generations", class.ann, pond.algae)
+    ran = post_experiment(class.ann, pond.algae.id, span: "generations")
     expect caused_waves(ran) == waves_without_algae
     expect names_at(ran, "outcome.already_unfed") == "froglet"
 
-    expect mark(class.teacher, pond.spawn, "basic_food") == 204
-    expect caused_waves(remove_for("generations", class.ann, pond.algae)) == [
+    expect put_kind(class.teacher, pond.spawn, "basic_food").status() == 204
+    expect caused_waves(post_experiment(class.ann, pond.algae.id, span: "generations")) == [
       "hunger: tadpole",
       "no_young: adult frog",
       "hunger: Snake",
@@ -1339,7 +1336,7 @@ test "a database from before life cycles reads as it did, with the span `now` an
     expect saved.text_at("span") == "now" and caused_waves(saved) == ["hunger: tadpole"]
     expect class.teacher.get("/experiments").text_at("items.0.span") == "now"
     for span in ["now", "generations"] {
-      ran = remove_for(span, class.ann, Species { id: 1, stages: [1] }, [2])
+      ran = post_experiment(class.ann, 1, [2], span)
       expect ran.json_at("outcome") == saved.json_at("outcome")
     }
   })
@@ -1379,7 +1376,7 @@ fn with_pond_dip(scene: fn(Class, Dip)) {
       newt: add_stage(class, "Newt"),
     }
 
-    expect mark(teacher, dip.algae, "producer") == 204
+    expect put_kind(teacher, dip.algae, "producer").status() == 204
     for by in [ann, bo] { _ = see_eating(by, dip.flea, dip.algae) }
     for _ in 0..3 { _ = see_eating(ann, dip.tadpole, dip.algae) }
     for by in [bo, teacher] { _ = see_eating(by, dip.beetle, dip.tadpole) }
@@ -1387,7 +1384,8 @@ fn with_pond_dip(scene: fn(Class, Dip)) {
     for by in [ann, bo] { _ = see_eating(by, dip.newt, dip.flea) }
     _ = see_eating(bo, dip.tadpole, dip.algae, "summer")
     _ = see(bo, dip.tadpole)
-    expect review(teacher, 4, "rejected") == 204 and review(teacher, 5, "approved") == 204
+    expect put_status(teacher, 4, "rejected").status() == 204
+    expect put_status(teacher, 5, "approved").status() == 204
     scene(class, dip)
   })
 }
@@ -1404,12 +1402,12 @@ test "a teacher approves in one go the links that enough different people saw" {
 
 test "approving in one go alters no observation or saved experiment, and a new one sees it" {
   with_pond_dip((class, dip) => {
-    ran = remove(class.ann, Species { id: dip.flea, stages: [dip.flea] }, [])
+    ran = post_experiment(class.ann, dip.flea)
     before = class.ann.get("/observations").body
     expect_approvals(post_approvals(class.teacher), [1, 2, 3], pending: [])
     expect class.ann.get("/experiments/{ran.int_at("id")}").body == ran.body
     expect class.ann.get("/observations").body == before
-    expect waves_in(remove(class.ann, Species { id: dip.algae, stages: [dip.algae] }, []))
+    expect waves_in(post_experiment(class.ann, dip.algae))
       == ["Water flea, Tadpole", "Beetle, Newt"]
   })
 }
@@ -1445,7 +1443,7 @@ test "a retry of approving in one go gets the first reply, and approves nothing 
     _ = simulate(only: [:lost_reply], () => post_approvals(teacher))
     expect_approvals(post_approvals(teacher), [1, 2, 3], pending: [])
 
-    expect review(class.teacher, 1, "pending") == 204
+    expect put_status(class.teacher, 1, "pending").status() == 204
     expect_approvals(post_approvals(teacher), [1, 2, 3], pending: [])
     expect link_statuses(class)[..3] == ["pending", "approved", "approved"]
   })
@@ -1470,10 +1468,11 @@ test "approving in one go needs a teacher, a season and a whole number of people
 test "approving in one go leaves a link pending if its eater doesn't feed" {
   with_pond_dip((class, dip) => {
     // It's the eater in link 2, and the food in link 3.
-    expect mark(class.teacher, dip.tadpole, "non_feeding") == 204
+    expect put_kind(class.teacher, dip.tadpole, "non_feeding").status() == 204
     expect_approvals(post_approvals(class.teacher), [1, 3], pending: [2])
 
-    expect mark(class.teacher, dip.tadpole, each("consumer", "producer", "basic_food")) == 204
+    expect put_kind(class.teacher, dip.tadpole, each("consumer", "producer", "basic_food")).status()
+      == 204
     expect_approvals(post_approvals(class.teacher), [2], pending: [])
   })
 }
@@ -1592,10 +1591,10 @@ fn edit_life_cycle(class: Class, edit records: Records, edit rng: Rng) {
   (id, species) = (records.stages[at].label.id, records.stages[at].species)
   earlier = pick(edit rng, records.stages.filter(other => other.species == species)).label.id
   if earlier == id {
-    expect unjoin(class.teacher, id) == 204
+    expect delete_join(class.teacher, id).status() == 204
     records.stages[at].grows_from = none
   } else {
-    expect join(class.teacher, id, earlier).status() == 204
+    expect put_join(class.teacher, id, earlier).status() == 204
     records.stages[at].grows_from = earlier
   }
 }
@@ -1639,9 +1638,8 @@ fn expect_replies(class: Class, records: Records, season_name: Str, edit rng: Rn
   season.expect_chains(class.bo, limit: 1 + rng.below(9))
   for young in records.stages[..5] {
     prediction = List.filled_by(rng.below(4), _ => pick(edit rng, records.stages).label.id)
-    species = Species { id: young.species, stages: [] }
     for span in ["now", "generations"] {
-      reply = remove_for(span, class.bo, species, prediction, season_name)
+      reply = post_experiment(class.bo, young.species, prediction, span, season_name)
       season.expect_outcome(reply, young.species, prediction, span)
     }
   }
@@ -1758,7 +1756,7 @@ test "the database refuses a species with no stage, and a change to an experimen
     expect try_to_commit("delete from stage") == "it broke the rule species_has_a_stage"
 
     _ = see(class.ann, frog.stages[1])
-    expect remove(class.ann, frog, []).status() == 201
+    expect post_experiment(class.ann, frog.id).status() == 201
     expect try_to_commit("update experiment set season = 'winter'")
       == "it broke the rule experiment_is_final"
   })
@@ -1821,13 +1819,13 @@ fn set_up_class(name: Str) -> Customer {
   algae = add_species(class.ann, "{name} algae")
   frog = add_species(class.ann, "{name} frog", ["{name} tadpole", "{name} adult", "{name} spawn"])
   _ = add_species(class.bo, "{name} newt")
-  _ = mark(class.teacher, algae.stages[0], "producer")
-  _ = join(class.teacher, frog.stages[2], frog.stages[1])
+  expect put_kind(class.teacher, algae.stages[0], "producer").status() == 204
+  _ = put_join(class.teacher, frog.stages[2], frog.stages[1])
   for eater in frog.stages[..2] { add_link(class, eater, algae.stages[0]) }
-  for by in [class.ann, class.teacher] { _ = remove(by, algae, frog.stages[..1]) }
+  for by in [class.ann, class.teacher] { _ = post_experiment(by, algae.id, frog.stages[..1]) }
   for season in ["summer", "autumn", "winter"] {
     _ = see(class.bo, algae.stages[0], season)
-    _ = remove(class.bo, algae, [], season)
+    _ = post_experiment(class.bo, algae.id, season: season)
   }
 
   toad = add_species(class.bo, "{name} toad", ["{name} spawn", "{name} adult"])
@@ -2191,7 +2189,7 @@ test "while the database is down, calls are refused and nobody is signed out" {
 // A snail that eats algae, which is a producer.
 fn stock_small_pond(class: Class) -> (Species, Species) {
   (algae, snail) = (add_species(class.ann, "Algae"), add_species(class.ann, "Snail"))
-  _ = mark(class.teacher, algae.stages[0], "producer")
+  expect put_kind(class.teacher, algae.stages[0], "producer").status() == 204
   add_link(class, snail.stages[0], algae.stages[0])
   (algae, snail)
 }
@@ -2203,33 +2201,31 @@ test "nothing that a classmate is sent depends on what's in my experiment" {
   two_worlds.run(with_distinct_ids, worlds => {
     class = add_class()
     (algae, snail) = stock_small_pond(class)
-    _ = remove(class.bo, snail, [])
+    _ = post_experiment(class.bo, snail.id)
     _ = worlds.secretly_either(
       owner: class.ann,
       outsiders: [class.bo, anonymous()],
-      () => remove(class.ann, algae, snail.stages),
-      () => remove(class.ann, snail, []),
+      () => post_experiment(class.ann, algae.id, snail.stages),
+      () => post_experiment(class.ann, snail.id),
     )
   })
 }
 
 fn record_a_find(class: Class, name: Str, season: Str, status: Str) -> Reply {
   (algae, find) = (add_species(class.ann, "Algae"), add_species(class.ann, name))
-  _ = mark(
-    class.teacher,
-    algae.stages[0],
-    if status == "approved" { "producer" } else { "consumer" },
-  )
+  kind = if status == "approved" { "producer" } else { "consumer" }
+  expect put_kind(class.teacher, algae.stages[0], kind).status() == 204
   _ = see_eating(class.ann, find.stages[0], algae.stages[0], season)
-  _ = review(class.teacher, class.teacher.get("/links").int_at("items.0.id"), status)
-  remove(class.ann, find, [], season)
+  link = class.teacher.get("/links").int_at("items.0.id")
+  expect put_status(class.teacher, link, status).status() == 204
+  post_experiment(class.ann, find.id, season: season)
 }
 
 test "nothing that another class or the admin is sent depends on what's in our work" {
   set_time_limit(10m)
   two_worlds.run(with_distinct_ids, worlds => {
     (ours, theirs) = (add_class(), add_class("Year 6"))
-    _ = remove(theirs.ann, stock_small_pond(theirs).0, [])
+    _ = post_experiment(theirs.ann, stock_small_pond(theirs).0.id)
     _ = worlds.secretly_either(
       owner: ours.teacher,
       outsiders: [theirs.teacher, theirs.ann, admin(), anonymous()],
