@@ -137,6 +137,10 @@ fn add_species(by: TestClient, name: Str, stages: [Str] = []) -> Species {
   }
 }
 
+fn post_stage(by: TestClient, species: Int, name: Str) -> Reply {
+  by.post("/species/{species}/stages", named(name))
+}
+
 fn put_kind(by: TestClient, stage: Int, kind: Str) -> Reply {
   by.put("/stages/{stage}/kind", json.object().put("kind", kind).finish())
 }
@@ -146,7 +150,7 @@ test "a species has separate life stages, or one with its own name" {
     class = add_class()
     frog = add_species(class.ann, "Frog", ["tadpole"])
     _ = add_species(class.bo, "Algae")
-    expect class.bo.post("/species/{frog.id}/stages", named("adult")).status() == 201
+    expect post_stage(class.bo, frog.id, "adult").status() == 201
 
     listed = class.ann.get("/species")
     expect listed.text_at("species.0.stages.0.name") == "tadpole"
@@ -164,7 +168,7 @@ test "a name is used once, whatever its case" {
     for refused in [
       class.bo.post("/species", named(" FROG ")),
       class.bo.post("/species", `{"name":"Toad","stages":["egg","Egg"]}`),
-      class.bo.post("/species/{frog.id}/stages", named("Tadpole")),
+      post_stage(class.bo, frog.id, "Tadpole"),
       class.teacher.put("/species/{newt.id}/name", named("frog")),
       class.teacher.put("/stages/{frog.stages[1]}/name", named("tadpole")),
     ] {
@@ -214,13 +218,14 @@ fn put_status(by: TestClient, link: Int, status: Str) -> Reply {
   by.put("/links/{link}/status", json.object().put("status", status).finish())
 }
 
-fn add_stage(class: Class, name: Str) -> Int { add_species(class.ann, name).stages[0] }
+// Ann adds a species that has just one stage.
+fn stage_of_new_species(class: Class, name: Str) -> Int { add_species(class.ann, name).stages[0] }
 
 test "pupils record what they find, and only of their own class's stages" {
   with_server(() => {
     class = add_class()
-    (snail, algae) = (add_stage(class, "Snail"), add_stage(class, "Algae"))
-    stranger = add_stage(add_class("Year 6"), "Newt")
+    (snail, algae) = (stage_of_new_species(class, "Snail"), stage_of_new_species(class, "Algae"))
+    stranger = stage_of_new_species(add_class("Year 6"), "Newt")
     seen = class.ann.post("/observations", `{"season":"winter","stage":1,"note":"Under a leaf"}`)
     expect seen.int_at("observer") == 2 and seen.text_at("note") == "Under a leaf"
     expect see_eating(class.bo, snail, algae).status() == 201
@@ -244,7 +249,7 @@ fn see_with_note(by: TestClient, eater: Int, food: Int, note: Str) -> Reply {
 test "a note that has a NUL or is too long is refused by name, and nothing is added" {
   with_server(() => {
     class = add_class()
-    (snail, algae) = (add_stage(class, "Snail"), add_stage(class, "Algae"))
+    (snail, algae) = (stage_of_new_species(class, "Snail"), stage_of_new_species(class, "Algae"))
     for (note, why) in [
       ("a".repeat(1_001), "note: must have at most 1000 characters"),
       ("a\u{0}b", "note: can't have a NUL character"),
@@ -261,7 +266,7 @@ test "a note that has a NUL or is too long is refused by name, and nothing is ad
 test "only a teacher decides on a link, and seeing it again doesn't undo that" {
   with_server(() => {
     class = add_class()
-    (snail, algae) = (add_stage(class, "Snail"), add_stage(class, "Algae"))
+    (snail, algae) = (stage_of_new_species(class, "Snail"), stage_of_new_species(class, "Algae"))
     _ = see_eating(class.ann, algae, snail)
     expect put_status(class.ann, 1, "approved").status() == 403
     expect put_status(class.teacher, 1, "rejected").status() == 204
@@ -300,7 +305,7 @@ test "a link goes with its last observation, and an observed stage can't be dele
 test "pupils who see the same thing at once propose one link" {
   with_server(() => {
     class = add_class()
-    (snail, algae) = (add_stage(class, "Snail"), add_stage(class, "Algae"))
+    (snail, algae) = (stage_of_new_species(class, "Snail"), stage_of_new_species(class, "Algae"))
     people = [class.ann, class.bo, class.teacher]
     statuses = tasks.map_index(3, at => see_eating(people[at], snail, algae).status())
     expect statuses == [201, 201, 201]
@@ -313,7 +318,8 @@ test "pupils who see the same thing at once propose one link" {
 test "a retry doesn't record an observation twice, even if a reply is lost" {
   with_server(() => {
     class = add_class()
-    (ann, snail) = (class.ann.with_header("idempotency-key", "k"), add_stage(class, "Snail"))
+    (ann, snail) =
+      (class.ann.with_header("idempotency-key", "k"), stage_of_new_species(class, "Snail"))
     _ = simulate(only: [:lost_reply], () => see(ann, snail))
     expect see(ann, snail).status() == 201
     expect class.bo.get("/observations").int_at("items.size") == 1
@@ -335,7 +341,7 @@ fn is_first_stage_fed(class: Class, season: Str = "spring") -> Bool {
 test "only approved links of that season feed anyone, and only from a marked food" {
   with_server(() => {
     class = add_class()
-    (snail, algae) = (add_stage(class, "Snail"), add_stage(class, "Algae"))
+    (snail, algae) = (stage_of_new_species(class, "Snail"), stage_of_new_species(class, "Algae"))
     _ = see(class.ann, snail, "winter")
     add_link(class, snail, algae)
     _ = see(class.ann, algae)
@@ -356,8 +362,8 @@ test "only approved links of that season feed anyone, and only from a marked foo
 test "a season's web has what was seen in it, and the food of its approved links" {
   with_server(() => {
     class = add_class()
-    shark = add_stage(class, "Shark")
-    algae = add_stage(class, "Algae")
+    shark = stage_of_new_species(class, "Shark")
+    algae = stage_of_new_species(class, "Algae")
     tadpole = add_species(class.ann, "Frog", ["adult", "tadpole"]).stages[1]
     expect put_kind(class.teacher, algae, "producer").status() == 204
     add_link(class, tadpole, algae)
@@ -406,7 +412,7 @@ fn stock_pond(class: Class, prefix: Str = "") -> Pond {
     heron: add_species(class.bo, "{prefix}Heron"),
   }
 
-  leaves = add_stage(class, "{prefix}Dead leaves")
+  leaves = stage_of_new_species(class, "{prefix}Dead leaves")
   (algae, snail, beetle) = (pond.algae.stages[0], pond.snail.stages[0], pond.beetle.stages[0])
   (tadpole, frog) = (pond.frog.stages[0], pond.frog.stages[1])
   expect put_kind(class.teacher, algae, "producer").status() == 204
@@ -479,7 +485,7 @@ test "an experiment answers with waves, and compares them with the prediction" {
   with_server(() => {
     class = add_class()
     pond = stock_pond(class)
-    _ = see(class.bo, add_stage(class, "Leech"))
+    _ = see(class.bo, stage_of_new_species(class, "Leech"))
     (tadpole, snail) = (pond.frog.stages[0], pond.snail.stages[0])
 
     // The adult frogs still have snails, which still have dead leaves.
@@ -508,7 +514,7 @@ test "a loop that's cut off falls in one wave" {
   with_server(() => {
     class = add_class()
     pond = stock_pond(class)
-    nymph = add_stage(class, "Nymph")
+    nymph = stage_of_new_species(class, "Nymph")
     add_link(class, nymph, pond.beetle.stages[0])
     add_link(class, pond.beetle.stages[0], nymph)
     add_link(class, nymph, nymph)
@@ -607,7 +613,7 @@ test "correcting a species' name corrects the stage that's named after it, but n
     class = add_class()
     algae = add_species(class.ann, "Algea")
     expect put_kind(class.teacher, algae.stages[0], "producer").status() == 204
-    add_link(class, add_stage(class, "Snail"), algae.stages[0])
+    add_link(class, stage_of_new_species(class, "Snail"), algae.stages[0])
     ran = post_experiment(class.ann, algae.id)
     expect rename_species(class, algae.id, "Algae").status() == 204
 
@@ -629,14 +635,14 @@ test "no other stage is renamed with its species, and no species with its stage"
   with_server(() => {
     class = add_class()
     frog = add_species(class.ann, "Tadpole")
-    expect class.ann.post("/species/{frog.id}/stages", named("adult")).status() == 201
+    expect post_stage(class.ann, frog.id, "adult").status() == 201
     (midge, newt) =
       (add_species(class.ann, "Mige", ["larva"]), add_species(class.ann, "Eft", ["eft"]))
     for renamed in [
       rename_species(class, frog.id, "Frog"),
       rename_species(class, midge.id, "Midge"),
       rename_species(class, newt.id, "Newt"),
-      rename_stage(class, add_stage(class, "Snail"), "adult"),
+      rename_stage(class, stage_of_new_species(class, "Snail"), "adult"),
     ] {
       expect renamed.status() == 204
     }
@@ -724,8 +730,8 @@ test "when several people ask for twin names at once, only one gets theirs" {
       0 => post_species(class.ann, "Pond snail")
       1 => post_species(class.bo, "Pond  snail")
       2 => rename_species(class, newt.id, "Pond\u{a0}snail")
-      3 => class.ann.post("/species/{newt.id}/stages", named("adult"))
-      4 => class.bo.post("/species/{newt.id}/stages", named("adult\u{200b}"))
+      3 => post_stage(class.ann, newt.id, "adult")
+      4 => post_stage(class.bo, newt.id, "adult\u{200b}")
       else => rename_stage(class, newt.stages[0], "ad\u{ad}ult")
     }))
 
@@ -768,7 +774,7 @@ test "twins that are already stored keep working, and block a new one" {
     for refused in [
       post_species(class.ann, "Pond snail"),
       post_species(class.ann, "Newt"),
-      class.ann.post("/species/4/stages", named("young eft")),
+      post_stage(class.ann, 4, "young eft"),
       rename_species(class, 1, "Pond snail"),
       rename_species(class, 1, "FROG"),
       rename_stage(class, 4, "young eft"),
@@ -778,7 +784,7 @@ test "twins that are already stored keep working, and block a new one" {
     }
 
     expect catalog_of(class) == listed
-    expect class.ann.post("/species/4/stages", named("adult")).status() == 201
+    expect post_stage(class.ann, 4, "adult").status() == 201
     expect rename_species(class, 2, "Toad").status() == 204
     expect listed_names(class)[..2] == ["Frog: Frog", "Toad: Toad"]
   })
@@ -862,7 +868,7 @@ fn edit_catalog(class: Class, edit listed: List<ListedSpecies>, edit rng: Rng) -
   edit species = listed[rng.below(listed.size)]
   match rng.below(4) {
     0 => {
-      reply = class.ann.post("/species/{species.id}/stages", named(name))
+      reply = post_stage(class.ann, species.id, name)
       species.add_stage(added_id(reply, "id"), name)
       reply
     }
@@ -943,10 +949,10 @@ data LivingPond {
 
 // Midges grow in a line, and frogs in a circle. Nobody has seen a pupa.
 fn stock_living_pond(class: Class) -> LivingPond {
-  (algae, leaves) = (add_species(class.ann, "Algae"), add_stage(class, "Dead leaves"))
+  (algae, leaves) = (add_species(class.ann, "Algae"), stage_of_new_species(class, "Dead leaves"))
   midge = add_species(class.ann, "Midge", ["larva", "pupa", "adult midge"])
   frog = add_species(class.ann, "Frog", ["spawn", "tadpole", "adult frog"])
-  (newt, snake) = (add_species(class.ann, "Newt"), add_stage(class, "Snake"))
+  (newt, snake) = (add_species(class.ann, "Newt"), stage_of_new_species(class, "Snake"))
   [larva, pupa, adult_midge] = midge.stages else panic("it has three stages")
   [spawn, tadpole, adult_frog] = frog.stages else panic("it has three stages")
   expect put_kind(class.teacher, algae.stages[0], "producer").status() == 204
@@ -1004,7 +1010,7 @@ test "a teacher sets, replaces and clears the one stage that another grows from"
 test "a stage only grows from another of its species, and only its own teacher says so" {
   with_living_pond((class, pond) => {
     other = add_class("Year 6")
-    (stranger, before) = (add_stage(other, "Frog"), class_records())
+    (stranger, before) = (stage_of_new_species(other, "Frog"), class_records())
     for earlier in [
       "{pond.tadpole}",
       "{pond.larva}",
@@ -1083,7 +1089,7 @@ test "a stage that doesn't feed may be seen eating, but that link can't be appro
 
 test "the eater of an approved link, in any season, can't be marked as not feeding" {
   with_living_pond((class, pond) => {
-    leech = add_stage(class, "Leech")
+    leech = stage_of_new_species(class, "Leech")
     add_link(class, leech, pond.tadpole, "winter")
     (other, before) = (add_class("Year 6"), class_records())
     for eater in [pond.tadpole, leech] {
@@ -1102,8 +1108,8 @@ test "if a link is approved as its eater is marked as not feeding, just one of t
   with_server(() => {
     class = add_class()
     colleague = enrol(admin(), "/classes/{class.id}/teachers", "Mr Reed").client
-    midge = add_stage(class, "Midge")
-    _ = see_eating(class.ann, midge, add_stage(class, "Algae"))
+    midge = stage_of_new_species(class, "Midge")
+    _ = see_eating(class.ann, midge, stage_of_new_species(class, "Algae"))
     replies = simulate(only: [], () => tasks.map_index(2, at => match at {
       0 => put_status(class.teacher, 1, "approved")
       else => put_kind(colleague, midge, "non_feeding")
@@ -1267,7 +1273,7 @@ test "a stage whose young were all unfed to begin with isn't lost for want of th
 
 test "an absent or unfed stage is passed over, and even a basic food needs its earlier stage" {
   with_living_pond((class, pond) => {
-    froglet = class.ann.post("/species/{pond.frog.id}/stages", named("froglet")).int_at("id")
+    froglet = post_stage(class.ann, pond.frog.id, "froglet").int_at("id")
     expect put_join(class.teacher, froglet, pond.tadpole).status() == 204
     expect put_join(class.teacher, pond.adult_frog, froglet).status() == 204
     expect caused_waves(post_experiment(class.ann, pond.algae.id, span: "generations"))
@@ -1369,11 +1375,11 @@ fn with_pond_dip(scene: fn(Class, Dip)) {
     class = add_class()
     Class { teacher, ann, bo, .. } = class
     dip = Dip {
-      algae: add_stage(class, "Algae"),
-      flea: add_stage(class, "Water flea"),
-      tadpole: add_stage(class, "Tadpole"),
-      beetle: add_stage(class, "Beetle"),
-      newt: add_stage(class, "Newt"),
+      algae: stage_of_new_species(class, "Algae"),
+      flea: stage_of_new_species(class, "Water flea"),
+      tadpole: stage_of_new_species(class, "Tadpole"),
+      beetle: stage_of_new_species(class, "Beetle"),
+      newt: stage_of_new_species(class, "Newt"),
     }
 
     expect put_kind(teacher, dip.algae, "producer").status() == 204
@@ -1517,7 +1523,7 @@ const lesson_seasons: List<Text> = ["spring", "spring", "spring", "winter"]
 fn pick<T: Copy + Owned>(edit rng: Rng, choices: [T]) -> T { copy choices[rng.below(choices.size)] }
 
 // Some stages are added after other species, so that a species' ids aren't next to one another.
-fn list_species(class: Class) -> Records {
+fn add_species_in_both(class: Class) -> Records {
   var records = Records {}
   for species_name in ["Algae", "Frog", "Snail", "Newt", "Beetle"] {
     added = add_species(class.ann, species_name, ["young"])
@@ -1527,7 +1533,7 @@ fn list_species(class: Class) -> Records {
 
   for (at, name) in [(1, "adult"), (2, "adult"), (3, "adult"), (1, "spawn"), (1, "froglet")] {
     young = records.stages[at]
-    id = class.bo.post("/species/{young.species}/stages", named(name)).int_at("id")
+    id = post_stage(class.bo, young.species, name).int_at("id")
     label = class_model.Label { ..young.label, id, name }
     records.stages.push(class_model.Stage { label, species: young.species })
   }
@@ -1650,10 +1656,14 @@ test "webs, chains and experiments match a model of the class's records" (seed: 
   with_distinct_ids(() => {
     // Another class has a web of its own in the same season.
     neighbor = add_class("Year 6")
-    add_link(neighbor, add_stage(neighbor, "Leech"), add_stage(neighbor, "Worm"))
+    add_link(
+      neighbor,
+      stage_of_new_species(neighbor, "Leech"),
+      stage_of_new_species(neighbor, "Worm"),
+    )
 
     class = add_class()
-    var rng = random.new(seed), records = list_species(class)
+    var rng = random.new(seed), records = add_species_in_both(class)
     mark_in_both(class, edit records, 0, "producer")
     life_cycle_edits = pick(edit rng, [0, 6, 12, 12])  // Some classes never use life cycles.
     for _ in 0..3 {
@@ -1683,10 +1693,14 @@ test "approving in one go matches a model, and lists just what it changed" (seed
   set_time_limit(10m)
   with_distinct_ids(() => {
     neighbor = add_class("Year 6")
-    _ = see_eating(neighbor.ann, add_stage(neighbor, "Leech"), add_stage(neighbor, "Worm"))
+    _ = see_eating(
+      neighbor.ann,
+      stage_of_new_species(neighbor, "Leech"),
+      stage_of_new_species(neighbor, "Worm"),
+    )
 
     class = add_class()
-    var rng = random.new(seed), records = list_species(class)
+    var rng = random.new(seed), records = add_species_in_both(class)
 
     // With so few stages, the same link is often seen again.
     common = records.stages[..3].map(stage => stage.label.id)
@@ -1725,7 +1739,7 @@ fn try_to_commit(statement: sql.Statement) -> Text {
 test "the database refuses a link that nobody observed" {
   with_server(() => {
     class = add_class()
-    (snail, algae) = (add_stage(class, "Snail"), add_stage(class, "Algae"))
+    (snail, algae) = (stage_of_new_species(class, "Snail"), stage_of_new_species(class, "Algae"))
     for by in [class.ann, class.bo] { _ = see_eating(by, snail, algae) }
 
     // None of these is an observation of the first link.
@@ -1786,7 +1800,7 @@ test "the database refuses an approved link whose eater doesn't feed" {
 test "a link that's seen again as its last observation is deleted still has an observation" {
   with_server(() => {
     class = add_class()
-    (snail, algae) = (add_stage(class, "Snail"), add_stage(class, "Algae"))
+    (snail, algae) = (stage_of_new_species(class, "Snail"), stage_of_new_species(class, "Algae"))
     add_link(class, snail, algae)
     statuses = simulate(only: [], () => tasks.map_index(3, at => match at {
       0 => class.teacher.delete("/observations/1").status()
@@ -1864,7 +1878,7 @@ fn send_in_each_field(class: Class, snail: Species, text: Str) -> List<(Text, Re
     ("name", class.teacher.post("/pupils", named(text))),
     ("name", post_species(class.ann, text)),
     ("stages[0]", post_species(class.ann, "Newt", [text])),
-    ("name", class.ann.post("/species/{snail.id}/stages", named(text))),
+    ("name", post_stage(class.ann, snail.id, text)),
     ("name", rename_species(class, snail.id, "2{text}")),
     ("name", rename_stage(class, stage, "2{text}")),
     ("note", see_with_note(class.ann, stage, stage, text)),
@@ -1910,7 +1924,7 @@ fn all_records() -> List<List<List<Text?>>> {
 fn with_one_meal_seen(scene: fn(Class)) {
   with_server(() => {
     class = add_class()
-    (algae, newt) = (add_stage(class, "Algae"), add_stage(class, "Newt"))
+    (algae, newt) = (stage_of_new_species(class, "Algae"), stage_of_new_species(class, "Newt"))
     expect see_eating(class.ann, newt, algae).status() == 201
     scene(class)
   })
@@ -2024,7 +2038,7 @@ test "no route takes a token that was replaced while the request's body was arri
 test "no write takes a token that was replaced while it waited its turn" {
   with_server(() => {
     class = add_class()
-    snail = add_stage(class, "Snail")
+    snail = stage_of_new_species(class, "Snail")
     for (method, path) in class_routes().filter(route => route.0 != "GET") {
       leaver = enrol(admin(), "/classes/{class.id}/teachers", "Mr Reed")
       (_, ahead, behind) = tasks.all(
@@ -2043,7 +2057,7 @@ test "no write takes a token that was replaced while it waited its turn" {
 test "a token isn't replaced until a write that it was let in for has been saved" {
   with_server(() => {
     class = add_class()
-    snail = add_stage(class, "Snail")
+    snail = stage_of_new_species(class, "Snail")
     leaver = enrol(admin(), "/classes/{class.id}/teachers", "Mr Reed")
     (_, _, listed) = tasks.all(
       () => with_observations_held_up(() => wait(600ms)),
@@ -2064,7 +2078,7 @@ fn add_pupils(class: Class, count: Size) -> List<Person> {
 test "thirty pupils who are waiting to write don't keep their teacher or another class waiting" {
   with_server(() => {
     (busy, other) = (add_class(), add_class("Year 6"))
-    (pupils, snail) = (add_pupils(busy, 30), add_stage(busy, "Snail"))
+    (pupils, snail) = (add_pupils(busy, 30), stage_of_new_species(busy, "Snail"))
     (_, statuses) = tasks.all(
       () => with_observations_held_up(() => {
         for by in [other.ann, busy.teacher] {
@@ -2080,7 +2094,7 @@ test "thirty pupils who are waiting to write don't keep their teacher or another
 test "pupils whose requests arrive slowly don't keep a classmate waiting" {
   with_server(() => {
     class = add_class()
-    (pupils, snail) = (add_pupils(class, 30), add_stage(class, "Snail"))
+    (pupils, snail) = (add_pupils(class, 30), stage_of_new_species(class, "Snail"))
     (quick, statuses) = tasks.all(
       () => after(1s, () => see(class.ann.with_timeout(1s), snail)),
       () => tasks.map(pupils, pupil => see(pupil.client.with_slow_body(5s), snail).status()),
@@ -2092,7 +2106,7 @@ test "pupils whose requests arrive slowly don't keep a classmate waiting" {
 test "a pupil who floods the class has only four requests ahead of a classmate" {
   with_server(() => {
     class = add_class()
-    snail = add_stage(class, "Snail")
+    snail = stage_of_new_species(class, "Snail")
     (_, statuses, late) = tasks.all(
       () => with_observations_held_up(() => wait(600ms)),
       () => tasks.map_index(30, _ => after(200ms, () => see(class.ann, snail)).status()),
@@ -2109,8 +2123,8 @@ fn is_busy(reply: Reply) -> Bool {
 test "an observation whose turn hasn't come in 30 seconds gets `busy`, and can be sent again" {
   with_server(() => {
     class = add_class()
-    (pupils, snail) = (add_pupils(class, 4), add_stage(class, "Snail"))
-    newt = add_stage(class, "Newt")
+    (pupils, snail) = (add_pupils(class, 4), stage_of_new_species(class, "Snail"))
+    newt = stage_of_new_species(class, "Newt")
     (_, ahead, fifth) = tasks.all(
       () => with_observations_held_up(() => wait(35s)),
       () => tasks.map(
@@ -2158,7 +2172,7 @@ test "on every route, a pupil or a teacher waits 30 seconds in all, and then not
 test "a request whose turn comes just within 30 seconds is served" {
   with_server(() => {
     class = add_class()
-    snail = add_stage(class, "Snail")
+    snail = stage_of_new_species(class, "Snail")
     (_, _, fifth) = tasks.all(
       () => with_observations_held_up(() => wait(31.5s)),
       () => tasks.map_index(4, _ => after(200ms, () => see(class.bo.with_timeout(2m), snail))),
@@ -2171,7 +2185,7 @@ test "a request whose turn comes just within 30 seconds is served" {
 test "while the database is down, calls are refused and nobody is signed out" {
   with_server(() => {
     class = add_class()
-    snail = add_stage(class, "Snail")
+    snail = stage_of_new_species(class, "Snail")
     set_peer("sql", :down)
     expect see(class.ann, snail).status() == 503 and class.ann.get("/species").status() == 503
 
