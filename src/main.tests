@@ -24,6 +24,17 @@ with Keys, KeyChecks =
 
 fn with_server(scene: fn()) { test_db.run(main, database.Migrations.steps, scene) }
 
+// Migrations are only ever added at the end, so each of these stays the same number of them.
+table OlderDatabase      | step_count: Size {
+  before_life_cycles     | 10  // The next is add_stage_grows_from.
+  before_expected_stages | 14  // The next is expect_many_observed_stages.
+}
+
+// The server starts on an older database that has `rows`, and runs the remaining migrations.
+fn with_upgraded(older: OlderDatabase, rows: Sql, scene: fn()) {
+  test_db.run(main, database.Migrations.steps[..older.step_count], inserts: [rows], scene)
+}
+
 fn with_token(name: Str, token: Str) -> TestClient {
   as_user(name).with_header("authorization", "Bearer {token}")
 }
@@ -68,6 +79,9 @@ fn enrol_class(id: Int, name: Str) -> Class {
   Class { id, teacher, ann, bo }
 }
 
+// The class's first teacher is `class.teacher`, and this adds another.
+fn add_teacher(class: Class) -> Person { enrol(admin(), "/classes/{class.id}/teachers", "Mr Reed") }
+
 test "the admin adds teachers, and a teacher adds pupils" {
   with_server(() => {
     (class, _) = (add_class(), add_class("Year 6"))
@@ -92,7 +106,7 @@ test "a new token ends the last one" {
     expect with_token("ann", token).get("/people").status() == 200
 
     // A teacher can't take over a colleague's place.
-    colleague = enrol(admin(), "/classes/{class.id}/teachers", "Mr Reed")
+    colleague = add_teacher(class)
     expect class.teacher.post("/pupils/{colleague.id}/token", "").status() == 404
     expect admin().post("/teachers/{colleague.id}/token", "").status() == 201
     expect colleague.client.get("/people").status() == 401
@@ -115,7 +129,7 @@ fn send_while_shut_out(teacher: Person, method: Str, path: Str, body: Str) -> Re
 test "a teacher who has been shut out can't finish making themselves a pupil's token" {
   with_server(() => {
     class = add_class()
-    leaver = enrol(admin(), "/classes/{class.id}/teachers", "Mr Reed")
+    leaver = add_teacher(class)
     expect send_while_shut_out(leaver, "POST", "/pupils", named("Back door")).status() == 401
     expect class.teacher.get("/people").int_at("people.size") == 4
   })
@@ -235,8 +249,8 @@ test "pupils record what they find, and only of their own class's stages" {
     expect class.bo.get("/observations?stage={algae}").int_at("items.size") == 1
     expect class.bo.get("/observations?season=winter&stage={algae}").int_at("items.size") == 0
 
-    expect see(class.ann, stranger).text_at("field") == "stage"
-    expect see_eating(class.ann, snail, stranger).text_at("field") == "eating"
+    expect is_bad_field(see(class.ann, stranger), "stage")
+    expect is_bad_field(see_eating(class.ann, snail, stranger), "eating")
     expect see(class.ann, snail, "monsoon").status() == 400
   })
 }
@@ -255,8 +269,7 @@ test "a note that has a NUL or is too long is refused by name, and nothing is ad
       ("a\u{0}b", "note: can't have a NUL character"),
     ] {
       refused = see_with_note(class.ann, snail, algae, note)
-      expect refused.status() == 400 and refused.text_at("error") == why
-      expect refused.text_at("field") == "note"
+      expect is_bad_field(refused, "note") and refused.text_at("error") == why
     }
 
     for list in ["/observations", "/links"] { expect class.ann.get(list).int_at("items.size") == 0 }
@@ -390,7 +403,7 @@ test "an older database is planned for the most stages as soon as the server has
     insert into observation (class_id, observer_id, season, stage_id, note)
     values (1, 1, 'spring', 1, '')
     `
-  test_db.run(main, database.Migrations.steps[..14], inserts: [rows], () => {
+  with_upgraded(:before_expected_stages, rows, () => {
     planned = test_db.rows("""
       select n_distinct::bigint from pg_stats
       where tablename = 'observation' and attname = 'stage_id'
@@ -534,33 +547,41 @@ test "an experiment has to be about that season's web" {
       (post_experiment(class.ann, pond.algae.id, pond.algae.stages), "prediction"),
       (class.ann.post("/experiments", `{"season":"spring","species":1}`), "prediction"),
     ] {
-      expect refused.status() == 400 and refused.text_at("field") == field
+      expect is_bad_field(refused, field)
     }
 
     expect class.teacher.get("/experiments").int_at("items.size") == 0
   })
 }
 
-fn class_records() -> List<List<List<Text?>>> {
-  [
-    test_db.rows("select * from species order by id"),
-    test_db.rows("select * from stage order by id"),
-    test_db.rows("select * from link order by id"),
-    test_db.rows("select * from observation order by id"),
-  ]
+table Table    | query: Sql {
+  classes      | "select * from class order by id"
+  people       | "select id, class_id, name, role, token_hash::text from person order by id"
+  species      | "select * from species order by id"
+  stages       | "select * from stage order by id"
+  links        | "select * from link order by id"
+  observations | "select * from observation order by id"
+  experiments  | "select * from experiment order by id"
+}
+
+fn Table.rows(self) -> List<List<Text?>> { test_db.rows(@query) }
+
+// Each table's rows, to compare before and after something that shouldn't change them.
+fn saved_rows(except: [Table] = []) -> List<List<List<Text?>>> {
+  Table.all.filter(one => not except.has(one)).map(one => one.rows())
 }
 
 test "experiments alter no records, and don't affect one another" {
   with_server(() => {
     class = add_class()
     pond = stock_pond(class)
-    before = class_records()
+    before = saved_rows(except: [:experiments])
     alone = post_experiment(class.ann, pond.algae.id).json_at("outcome")
 
     tried = [pond.frog, pond.algae, pond.snail, pond.beetle]
     outcomes = tasks.map_index(4, at => post_experiment(class.bo, tried[at].id).json_at("outcome"))
     expect outcomes[1] == alone
-    expect class_records() == before
+    expect saved_rows(except: [:experiments]) == before
   })
 }
 
@@ -756,9 +777,7 @@ fn with_stored_twins(scene: fn(Class)) {
     insert into stage (class_id, species_id, name, name_key, kind)
     select 1, 4, name, name, 'consumer' from unnest(array['young  eft', U&'young\00a0eft']) name
     `
-  test_db.run(main, database.Migrations.steps[..10], inserts: [rows], () => {
-    scene(enrol_class(1, "Year 5"))
-  })
+  with_upgraded(:before_life_cycles, rows, () => scene(enrol_class(1, "Year 5")))
 }
 
 test "twins that are already stored keep working, and block a new one" {
@@ -811,7 +830,7 @@ test "Turkish twins that are already stored keep working, and block a new one" {
     insert into stage (class_id, species_id, name, name_key, kind)
     select 1, id, name, name_key, 'consumer' from added order by id
     `
-  test_db.run(main, database.Migrations.steps[..14], inserts: [rows], () => {
+  with_upgraded(:before_expected_stages, rows, () => {
     class = enrol_class(1, "Year 5")
     expect listed_names(class) == ["Balık: Balık", "BALIK: BALIK", "İribaş: İribaş"]
     for stage in 1..=3 { expect see(class.ann, stage).status() == 201 }
@@ -892,7 +911,7 @@ test "each edit of the list of species does what a model does, or is refused and
   with_distinct_ids(() => {
     class = add_class()
     _ = post_experiment(class.ann, stock_small_pond(class).0.id)
-    before = pond_work()
+    before = saved_rows(except: [:species, :stages])
     var rng = random.new(seed), listed = catalog_of(class)
     for _ in 0..30 {
       var wanted = copy listed
@@ -907,16 +926,8 @@ test "each edit of the list of species does what a model does, or is refused and
       expect catalog_of(class) == listed
     }
 
-    expect pond_work() == before
+    expect saved_rows(except: [:species, :stages]) == before
   })
-}
-
-fn pond_work() -> List<List<List<Text?>>> {
-  [
-    test_db.rows("select * from link order by id"),
-    test_db.rows("select * from observation order by id"),
-    test_db.rows("select * from experiment order by id"),
-  ]
 }
 
 // ## Life cycles
@@ -1010,7 +1021,7 @@ test "a teacher sets, replaces and clears the one stage that another grows from"
 test "a stage only grows from another of its species, and only its own teacher says so" {
   with_living_pond((class, pond) => {
     other = add_class("Year 6")
-    (stranger, before) = (stage_of_new_species(other, "Frog"), class_records())
+    (stranger, before) = (stage_of_new_species(other, "Frog"), saved_rows())
     for earlier in [
       "{pond.tadpole}",
       "{pond.larva}",
@@ -1021,28 +1032,28 @@ test "a stage only grows from another of its species, and only its own teacher s
       `"spawn"`,
     ] {
       refused = class.teacher.put("/stages/{pond.tadpole}/grows_from", `{"stage":` + earlier + "}")
-      expect refused.status() == 400 and refused.text_at("field") == "stage"
+      expect is_bad_field(refused, "stage")
     }
 
-    expect class.teacher.put("/stages/{pond.tadpole}/grows_from", `{}`).text_at("field") == "stage"
+    expect is_bad_field(class.teacher.put("/stages/{pond.tadpole}/grows_from", `{}`), "stage")
     for (by, status) in [(class.ann, 403), (other.teacher, 404)] {
       expect put_join(by, pond.tadpole, pond.adult_frog).status() == status
       expect delete_join(by, pond.tadpole).status() == status
     }
 
-    expect class_records() == before
+    expect saved_rows() == before
   })
 }
 
 test "a stage that another grows from can't be deleted, but its whole species can" {
   with_living_pond((class, pond) => {
-    before = class_records()
+    before = saved_rows()
     expect is_refused(class.teacher.delete("/stages/{pond.pupa}"), "in_life_cycle")
     for seen in [pond.larva, pond.spawn] {
       expect is_refused(class.teacher.delete("/stages/{seen}"), "observed")
     }
 
-    expect class_records() == before
+    expect saved_rows() == before
     expect put_join(class.teacher, pond.adult_midge, pond.larva).status() == 204
     expect class.teacher.delete("/stages/{pond.pupa}").status() == 204
 
@@ -1074,10 +1085,11 @@ test "a stage that's joined to as it's deleted ends up joined or gone" {
 test "a stage that doesn't feed may be seen eating, but that link can't be approved" {
   with_living_pond((class, pond) => {
     expect see_eating(class.bo, pond.adult_midge, pond.algae.stages[0]).status() == 201
-    (link, before) = (class.bo.get("/links?status=pending").int_at("items.0.id"), class_records())
+    link = class.bo.get("/links?status=pending").int_at("items.0.id")
+    (other, before) = (add_class("Year 6"), saved_rows())
     expect is_refused(put_status(class.teacher, link, "approved"), "does_not_feed")
-    expect put_status(add_class("Year 6").teacher, link, "approved").status() == 404
-    expect class_records() == before
+    expect put_status(other.teacher, link, "approved").status() == 404
+    expect saved_rows() == before
     for status in ["rejected", "pending"] {
       expect put_status(class.teacher, link, status).status() == 204
     }
@@ -1091,13 +1103,13 @@ test "the eater of an approved link, in any season, can't be marked as not feedi
   with_living_pond((class, pond) => {
     leech = stage_of_new_species(class, "Leech")
     add_link(class, leech, pond.tadpole, "winter")
-    (other, before) = (add_class("Year 6"), class_records())
+    (other, before) = (add_class("Year 6"), saved_rows())
     for eater in [pond.tadpole, leech] {
       expect is_refused(put_kind(class.teacher, eater, "non_feeding"), "does_not_feed")
       expect put_kind(other.teacher, eater, "non_feeding").status() == 404
     }
 
-    expect class_records() == before
+    expect saved_rows() == before
     link = class.bo.get("/links?season=winter").int_at("items.0.id")
     expect put_status(class.teacher, link, each("pending", "rejected")).status() == 204
     expect put_kind(class.teacher, leech, "non_feeding").status() == 204
@@ -1107,7 +1119,7 @@ test "the eater of an approved link, in any season, can't be marked as not feedi
 test "if a link is approved as its eater is marked as not feeding, just one of the two is done" {
   with_server(() => {
     class = add_class()
-    colleague = enrol(admin(), "/classes/{class.id}/teachers", "Mr Reed").client
+    colleague = add_teacher(class).client
     midge = stage_of_new_species(class, "Midge")
     _ = see_eating(class.ann, midge, stage_of_new_species(class, "Algae"))
     replies = simulate(only: [], () => tasks.map_index(2, at => match at {
@@ -1219,7 +1231,7 @@ fn marks_in(reply: Reply) -> List<Text> {
 
 test "losing midges starves the frogs now, and leaves no tadpoles later" {
   with_living_pond((class, pond) => {
-    (guesses, before) = ([pond.adult_frog, pond.tadpole], class_records())
+    (guesses, before) = ([pond.adult_frog, pond.tadpole], saved_rows(except: [:experiments]))
     now = post_experiment(class.ann, pond.midge.id, guesses)
     expect caused_waves(now) == ["hunger: adult frog", "hunger: spawn, Snake", "hunger: Newt"]
     expect marks_in(now) == ["adult frog", "tadpole", "spawn, Snake, Newt"]
@@ -1227,7 +1239,7 @@ test "losing midges starves the frogs now, and leaves no tadpoles later" {
     later = post_experiment(class.ann, pond.midge.id, guesses, span: "generations")
     expect caused_waves(later) == caused_waves(now) + ["no_young: tadpole"]
     expect marks_in(later) == ["adult frog, tadpole", "", "spawn, Snake, Newt"]
-    expect class_records() == before
+    expect saved_rows(except: [:experiments]) == before
 
     for at, (ran, span) in [(now, "now"), (later, "generations")] {
       expect ran.text_at("span") == span
@@ -1302,7 +1314,7 @@ test "any other span is refused by name" {
         "/experiments",
         `{"season":"spring","species":1,"prediction":[],"span":` + span + "}",
       )
-      expect refused.status() == 400 and refused.text_at("field") == "span"
+      expect is_bad_field(refused, "span")
     }
 
     expect class.teacher.get("/experiments").int_at("items.size") == 0
@@ -1332,7 +1344,7 @@ test "a database from before life cycles reads as it did, with the span `now` an
         "right": [{"id": 2, "species_name": "Frog", "name": "tadpole"}],
         "wrong": [], "missed": []}}')
     `
-  test_db.run(main, database.Migrations.steps[..10], inserts: [rows], () => {
+  with_upgraded(:before_life_cycles, rows, () => {
     class = enrol_class(1, "Year 5")
     expect not class.ann.get("/species").contains("grows_from")
     expect spring_chains(class) == ["Algae, tadpole"] and unfed_names(class) == "spawn"
@@ -1457,17 +1469,17 @@ test "a retry of approving in one go gets the first reply, and approves nothing 
 
 test "approving in one go needs a teacher, a season and a whole number of people" {
   with_pond_dip((class, _) => {
-    before = class_records()
+    before = saved_rows()
     expect post_approvals(class.ann).status() == 403
     expect post_approvals(class.teacher, season: "fall").status() == 404
     for seen_by in ["0", "-1", "1.5", `"2"`, "null", "true", "[2]", `{}`] {
       refused = class.teacher.post("/seasons/spring/approvals", `{"seen_by":` + seen_by + "}")
-      expect refused.status() == 400 and refused.text_at("field") == "seen_by"
+      expect is_bad_field(refused, "seen_by")
     }
 
     // A misspelled field isn't taken for `{}`, which would approve everything.
     expect class.teacher.post("/seasons/spring/approvals", `{"seenby":2}`).status() == 400
-    expect class_records() == before
+    expect saved_rows() == before
   })
 }
 
@@ -1485,7 +1497,7 @@ test "approving in one go leaves a link pending if its eater doesn't feed" {
 
 test "when two teachers approve in one go at once, no link is listed twice and a rejection stands" {
   with_pond_dip((class, _) => {
-    colleague = enrol(admin(), "/classes/{class.id}/teachers", "Mr Reed").client
+    colleague = add_teacher(class).client
     replies = simulate(only: [], () => tasks.map_index(3, at => match at {
       0 => post_approvals(class.teacher)
       1 => post_approvals(colleague)
@@ -1501,7 +1513,7 @@ test "when two teachers approve in one go at once, no link is listed twice and a
 
 test "if an eater is marked as not feeding as links are approved in one go, one comes first" {
   with_pond_dip((class, dip) => {
-    colleague = enrol(admin(), "/classes/{class.id}/teachers", "Mr Reed").client
+    colleague = add_teacher(class).client
     replies = simulate(only: [], () => tasks.map_index(2, at => match at {
       0 => post_approvals(class.teacher)
       else => put_kind(colleague, dip.tadpole, "non_feeding")
@@ -1901,7 +1913,7 @@ test "any text is saved, or else refused by its field's name" (pieces: List<Piec
     class = add_class()
     for (field, reply) in send_in_each_field(class, add_species(class.ann, "Snail"), text) {
       if reply.status() is 201 | 204 { continue }
-      expect reply.status() == 400 and reply.text_at("field") == field
+      expect is_bad_field(reply, field)
     }
   })
 }
@@ -1910,14 +1922,6 @@ test "any text is saved, or else refused by its field's name" (pieces: List<Piec
 
 fn is_bad_field(reply: Reply, field: Str) -> Bool {
   reply.status() == 400 and reply.text_at("field") == field
-}
-
-fn all_records() -> List<List<List<Text?>>> {
-  class_records() + [
-    test_db.rows("select * from class order by id"),
-    test_db.rows("select id, class_id, name, role, token_hash::text from person order by id"),
-    test_db.rows("select * from experiment order by id"),
-  ]
 }
 
 // Algae is stage 1 and Newt is stage 2. Their link is pending.
@@ -1947,7 +1951,7 @@ test "a valid write is refused if it has a query, but a read isn't" {
   with_one_meal_seen(class => {
     Class { teacher, ann, .. } = class
     expect_approvals(post_approvals(teacher), [1], pending: [])
-    (experiment, before) = (`{"season":"spring","species":1,"prediction":[]}`, all_records())
+    (experiment, before) = (`{"season":"spring","species":1,"prediction":[]}`, saved_rows())
     for (refused, field) in [
       (ann.post("/experiments?span=generations", experiment), "span"),
       (ann.post("/observations?eating=1&note=x", `{"season":"spring","stage":2}`), "eating"),
@@ -1958,7 +1962,7 @@ test "a valid write is refused if it has a query, but a read isn't" {
       expect is_bad_field(refused, field)
     }
 
-    expect all_records() == before
+    expect saved_rows() == before
     expect ann.get("/seasons/spring/web?x=1").status() == 200
     expect ann.get("/links?season=summer").int_at("items.size") == 0
   })
@@ -1982,7 +1986,7 @@ test "every write refuses any query by its first parameter, and saves nothing" (
   set_time_limit(10m)
   query = first.sent + others.map(other => "&{other.sent}").join("")
   with_one_meal_seen(class => {
-    (writes, before) = (served_routes().filter(route => route.0 != "GET"), all_records())
+    (writes, before) = (served_routes().filter(route => route.0 != "GET"), saved_rows())
     expect not writes.is_empty()
     for (method, pattern) in writes {
       is_admins = pattern.starts_with("/classes") or pattern.starts_with("/teachers")
@@ -1995,7 +1999,7 @@ test "every write refuses any query by its first parameter, and saves nothing" (
       }
     }
 
-    expect all_records() == before
+    expect saved_rows() == before
   })
 }
 
@@ -2029,7 +2033,7 @@ test "no route takes a token that was replaced while the request's body was arri
   with_server(() => {
     class = add_class()
     for (method, path) in class_routes() {
-      leaver = enrol(admin(), "/classes/{class.id}/teachers", "Mr Reed")
+      leaver = add_teacher(class)
       expect send_while_shut_out(leaver, method, path, named("Too late")).status() == 401
     }
   })
@@ -2040,7 +2044,7 @@ test "no write takes a token that was replaced while it waited its turn" {
     class = add_class()
     snail = stage_of_new_species(class, "Snail")
     for (method, path) in class_routes().filter(route => route.0 != "GET") {
-      leaver = enrol(admin(), "/classes/{class.id}/teachers", "Mr Reed")
+      leaver = add_teacher(class)
       (_, ahead, behind) = tasks.all(
         () => with_observations_held_up(() => {
           _ = tasks.sleep(600ms)
@@ -2058,7 +2062,7 @@ test "a token isn't replaced until a write that it was let in for has been saved
   with_server(() => {
     class = add_class()
     snail = stage_of_new_species(class, "Snail")
-    leaver = enrol(admin(), "/classes/{class.id}/teachers", "Mr Reed")
+    leaver = add_teacher(class)
     (_, _, listed) = tasks.all(
       () => with_observations_held_up(() => wait(600ms)),
       () => after(200ms, () => see(leaver.client, snail)),
@@ -2148,10 +2152,11 @@ test "on every route, a pupil or a teacher waits 30 seconds in all, and then not
   with_server(() => {
     class = add_class()
     snail = stock_small_pond(class).1.stages[0]
-    colleague = enrol(admin(), "/classes/{class.id}/teachers", "Mr Reed").client
+    colleague = add_teacher(class).client
     (waiter, other) = if is_teacher { (class.teacher, colleague) } else { (class.ann, class.bo) }
     holder = if is_behind_own { waiter } else { other }
-    (routes, before) = (class_routes(), class_records())
+    routes = class_routes()
+    (before, seen_before) = (saved_rows(except: [:observations]), Table.observations.rows())
     _ = tasks.all(
       () => with_observations_held_up(() => tasks.each_index(routes.size, at => {
         _ = tasks.sleep(1s * (at + 1))
@@ -2164,8 +2169,9 @@ test "on every route, a pupil or a teacher waits 30 seconds in all, and then not
     )
 
     // Only the four observations that were ahead have been added.
-    var now = class_records()
-    expect now[3].split_off(before[3].size).size == 4 and now == before
+    var seen = Table.observations.rows()
+    expect seen.split_off(seen_before.size).size == 4 and seen == seen_before
+    expect saved_rows(except: [:observations]) == before
   })
 }
 
