@@ -1,52 +1,27 @@
 // These tests run the real server beside an empty database, on a simulated network and clock.
-import json { Json }
-import keys { FakeKeys }
+import json
 import random { Rng }
 import sql
 import tasks
 import server/access_test { Customer }
-import server/db { Schema }
-import server/scenarios {
-  Reply, TestClient, anonymous, as_user, kill, served_routes, set_peer, start, wait,
-}
+import server/db
+import server/scenarios { Reply, TestClient, anonymous, kill, served_routes, set_peer, start, wait }
 import server/test_db
 import server/two_worlds
 import ./class_model { Records }
 import ./quotas { Quota }
+import ./scenes/helpers {
+  Class, ListedSpecies, ListedStage, Person, Species, Table, WebStage, add_class, add_link,
+  add_species, add_teacher, admin, after, catalog_of, caused_waves, class_routes, close_the_circle,
+  delete_join, enrol, enrol_class, expect_approvals, is_bad_field, is_refused, link_statuses,
+  listed_links, named, names_at, pick, post_approvals, post_experiment, post_species, post_stage,
+  put_join, put_kind, put_status, rename_species, rename_stage, saved_rows, see, see_eating,
+  see_with_note, spring_chains, stage_of_new_species, stock_pond, stock_small_pond, unfed_names,
+  waves_in, web_stages, with_distinct_ids, with_living_pond, with_observations_held_up, with_server,
+  with_token, with_upgraded,
+}
 
 with scenarios
-
-const admin_token: Str = "the admin's token for tests"
-
-// The test database accepts any client, so its password is empty.
-with Keys, KeyChecks =
-  FakeKeys.with_keys([("DATABASE_URL", "".bytes), ("ADMIN_TOKEN", admin_token.bytes)])
-
-fn with_server(scene: fn()) { test_db.run(main, database.Migrations.steps, scene) }
-
-// Migrations are only ever added at the end, so each of these stays the same number of them.
-table OlderDatabase      | step_count: Size {
-  before_life_cycles     | 10  // The next is add_stage_grows_from.
-  before_expected_stages | 14  // The next is expect_many_observed_stages.
-}
-
-// The server starts on an older database that has `rows`, and runs the remaining migrations.
-fn with_upgraded(older: OlderDatabase, rows: Sql, scene: fn()) {
-  test_db.run(main, database.Migrations.steps[..older.step_count], inserts: [rows], scene)
-}
-
-fn with_token(name: Str, token: Str) -> TestClient {
-  as_user(name).with_header("authorization", "Bearer {token}")
-}
-
-fn admin() -> TestClient { with_token("admin", admin_token) }
-
-fn named(name: Str) -> Text { json.object().put("name", name).finish() }
-
-fn after(delay: Duration, send: fn() -> Reply) -> Reply {
-  _ = tasks.sleep(delay)
-  send()
-}
 
 // ## Classes and people
 
@@ -58,29 +33,6 @@ test "only the admin adds a class" {
     expect with_token("guess", "not the token").post("/classes", named("Year 6")).status() == 401
   })
 }
-
-data Person { id: Int, client: TestClient }
-
-fn enrol(by: TestClient, path: Str, name: Str) -> Person {
-  added = by.post(path, named(name))
-  Person { id: added.int_at("id"), client: with_token(name, added.text_at("token")) }
-}
-
-data Class { id: Int, teacher: TestClient, ann: TestClient, bo: TestClient }
-
-fn add_class(name: Str = "Year 5") -> Class {
-  enrol_class(admin().post("/classes", named(name)).int_at("id"), name)
-}
-
-fn enrol_class(id: Int, name: Str) -> Class {
-  teacher = enrol(admin(), "/classes/{id}/teachers", "{name} teacher").client
-  ann = enrol(teacher, "/pupils", "{name} Ann").client
-  bo = enrol(teacher, "/pupils", "{name} Bo").client
-  Class { id, teacher, ann, bo }
-}
-
-// The class's first teacher is `class.teacher`, and this adds another.
-fn add_teacher(class: Class) -> Person { enrol(admin(), "/classes/{class.id}/teachers", "Mr Reed") }
 
 test "the admin adds teachers, and a teacher adds pupils" {
   with_server(() => {
@@ -136,28 +88,6 @@ test "a teacher who has been shut out can't finish making themselves a pupil's t
 }
 
 // ## Species
-
-data Species { id: Int, stages: List<Int> }
-
-fn post_species(by: TestClient, name: Str, stages: [Str] = []) -> Reply {
-  by.post("/species", json.object().put("name", name).put("stages", stages).finish())
-}
-
-fn add_species(by: TestClient, name: Str, stages: [Str] = []) -> Species {
-  added = post_species(by, name, stages)
-  Species {
-    id: added.int_at("id"),
-    stages: List.filled_by(max(stages.size, 1), at => added.int_at("stages.{at}.id")),
-  }
-}
-
-fn post_stage(by: TestClient, species: Int, name: Str) -> Reply {
-  by.post("/species/{species}/stages", named(name))
-}
-
-fn put_kind(by: TestClient, stage: Int, kind: Str) -> Reply {
-  by.put("/stages/{stage}/kind", json.object().put("kind", kind).finish())
-}
 
 test "a species has separate life stages, or one with its own name" {
   with_server(() => {
@@ -219,22 +149,6 @@ test "only a teacher marks a basic food, renames or deletes" {
 
 // ## Observations
 
-fn see(by: TestClient, stage: Int, season: Str = "spring") -> Reply {
-  by.post("/observations", json.object().put("season", season).put("stage", stage).finish())
-}
-
-fn see_eating(by: TestClient, eater: Int, food: Int, season: Str = "spring") -> Reply {
-  seen = json.object().put("season", season).put("stage", eater).put("eating", food)
-  by.post("/observations", seen.finish())
-}
-
-fn put_status(by: TestClient, link: Int, status: Str) -> Reply {
-  by.put("/links/{link}/status", json.object().put("status", status).finish())
-}
-
-// Ann adds a species that has just one stage.
-fn stage_of_new_species(class: Class, name: Str) -> Int { add_species(class.ann, name).stages[0] }
-
 test "pupils record what they find, and only of their own class's stages" {
   with_server(() => {
     class = add_class()
@@ -253,11 +167,6 @@ test "pupils record what they find, and only of their own class's stages" {
     expect is_bad_field(see_eating(class.ann, snail, stranger), "eating")
     expect see(class.ann, snail, "monsoon").status() == 400
   })
-}
-
-fn see_with_note(by: TestClient, eater: Int, food: Int, note: Str) -> Reply {
-  seen = json.object().put("season", "spring").put("stage", eater).put("eating", food)
-  by.post("/observations", seen.put("note", note).finish())
 }
 
 test "a note that has a NUL or is too long is refused by name, and nothing is added" {
@@ -290,10 +199,6 @@ test "only a teacher decides on a link, and seeing it again doesn't undo that" {
       == `[{"id":1,"season":"spring","eater":2,"food":1,"status":"rejected","observations":2}]`
     expect class.ann.get("/links?status=pending").text_at("items.0.season") == "summer"
   })
-}
-
-fn is_refused(reply: Reply, code: Str) -> Bool {
-  reply.status() == 409 and reply.text_at("code") == code
 }
 
 test "a link goes with its last observation, and an observed stage can't be deleted" {
@@ -340,12 +245,6 @@ test "a retry doesn't record an observation twice, even if a reply is lost" {
 }
 
 // ## Each season's web
-
-fn add_link(class: Class, eater: Int, food: Int, season: Str = "spring") {
-  expect see_eating(class.ann, eater, food, season).status() == 201
-  link = class.teacher.get("/links?status=pending").int_at("items.0.id")
-  expect put_status(class.teacher, link, "approved").status() == 204
-}
 
 fn is_first_stage_fed(class: Class, season: Str = "spring") -> Bool {
   class.bo.get("/seasons/{season}/web").json_at("stages.0.is_fed") == "true"
@@ -412,44 +311,6 @@ test "an older database is planned for the most stages as soon as the server has
   })
 }
 
-data Pond { algae: Species, frog: Species, snail: Species, beetle: Species, heron: Species }
-
-// Tadpoles and snails eat algae. Beetles eat tadpoles, adult frogs eat beetles and snails, and
-// herons eat adult frogs. Snails also eat dead leaves.
-fn stock_pond(class: Class, prefix: Str = "") -> Pond {
-  pond = Pond {
-    algae: add_species(class.ann, "{prefix}Algae"),
-    frog: add_species(class.ann, "{prefix}Frog", ["tadpole", "adult"]),
-    snail: add_species(class.ann, "{prefix}Snail"),
-    beetle: add_species(class.bo, "{prefix}Beetle"),
-    heron: add_species(class.bo, "{prefix}Heron"),
-  }
-
-  leaves = stage_of_new_species(class, "{prefix}Dead leaves")
-  (algae, snail, beetle) = (pond.algae.stages[0], pond.snail.stages[0], pond.beetle.stages[0])
-  (tadpole, frog) = (pond.frog.stages[0], pond.frog.stages[1])
-  expect put_kind(class.teacher, algae, "producer").status() == 204
-  expect put_kind(class.teacher, leaves, "basic_food").status() == 204
-  for (eater, food) in [
-    (tadpole, algae),
-    (snail, algae),
-    (snail, leaves),
-    (beetle, tadpole),
-    (frog, beetle),
-    (frog, snail),
-    (pond.heron.stages[0], frog),
-  ] {
-    add_link(class, eater, food)
-  }
-
-  pond
-}
-
-// The names in a list of stages.
-fn names_at(reply: Reply, path: Str) -> Text {
-  List.filled_by(reply.int_at("{path}.size"), at => reply.text_at("{path}.{at}.name")).join(", ")
-}
-
 test "a season's chains are listed a page at a time" {
   with_server(() => {
     class = add_class()
@@ -473,26 +334,6 @@ test "a season's chains are listed a page at a time" {
 }
 
 // ## Experiments
-
-// The request leaves `span` out unless it's given.
-fn post_experiment(
-  by: TestClient,
-  species: Int,
-  prediction: [Int] = [],
-  span: Str? = none,
-  season: Str = "spring",
-) -> Reply {
-  var body = json.object().put("season", season).put("species", species)
-  if span is some(given) { body = body.put("span", given) }
-  by.post("/experiments", body.put("prediction", prediction).finish())
-}
-
-fn waves_in(reply: Reply) -> List<Text> {
-  List.filled_by(reply.int_at("outcome.waves.size"), at => {
-    expect reply.int_at("outcome.waves.{at}.wave") == at + 1
-    names_at(reply, "outcome.waves.{at}.lost")
-  })
-}
 
 test "an experiment answers with waves, and compares them with the prediction" {
   with_server(() => {
@@ -554,23 +395,6 @@ test "an experiment has to be about that season's web" {
   })
 }
 
-table Table    | query: Sql {
-  classes      | "select * from class order by id"
-  people       | "select id, class_id, name, role, token_hash::text from person order by id"
-  species      | "select * from species order by id"
-  stages       | "select * from stage order by id"
-  links        | "select * from link order by id"
-  observations | "select * from observation order by id"
-  experiments  | "select * from experiment order by id"
-}
-
-fn Table.rows(self) -> List<List<Text?>> { test_db.rows(@query) }
-
-// Each table's rows, to compare before and after something that shouldn't change them.
-fn saved_rows(except: [Table] = []) -> List<List<List<Text?>>> {
-  Table.all.filter(one => not except.has(one)).map(one => one.rows())
-}
-
 test "experiments alter no records, and don't affect one another" {
   with_server(() => {
     class = add_class()
@@ -609,24 +433,9 @@ test "an experiment is kept as it was run, for its author and the teacher" {
 
 // ## Names
 
-data ListedStage is Json { id: Int, species: Int, name: Text, kind: Text, grows_from: Int? = none }
-data ListedSpecies is Json { id: Int, name: Text, stages: List<ListedStage> }
-
-fn catalog_of(class: Class) -> List<ListedSpecies> {
-  json.decode<List<ListedSpecies>>(class.bo.get("/species").json_at("species"))
-}
-
 // Each is like "Frog: tadpole, adult".
 fn listed_names(class: Class) -> List<Text> {
   catalog_of(class).map(one => "{one.name}: {one.stages.map(stage => copy stage.name).join(", ")}")
-}
-
-fn rename_species(class: Class, id: Int, name: Str) -> Reply {
-  class.teacher.put("/species/{id}/name", named(name))
-}
-
-fn rename_stage(class: Class, id: Int, name: Str) -> Reply {
-  class.teacher.put("/stages/{id}/name", named(name))
 }
 
 test "correcting a species' name corrects the stage that's named after it, but no experiment" {
@@ -932,73 +741,10 @@ test "each edit of the list of species does what a model does, or is refused and
 
 // ## Life cycles
 
-fn put_join(by: TestClient, stage: Int, earlier: Int) -> Reply {
-  by.put("/stages/{stage}/grows_from", json.object().put("stage", earlier).finish())
-}
-
-fn delete_join(by: TestClient, stage: Int) -> Reply { by.delete("/stages/{stage}/grows_from") }
-
 // Each is a stage and the one that it grows from.
 fn listed_joins(class: Class) -> List<(Int, Int)> {
   catalog_of(class).flat_map(one => {
     one.stages.filter_map(stage => stage.grows_from.map(earlier => (stage.id, earlier)))
-  })
-}
-
-data LivingPond {
-  algae: Species,
-  midge: Species,
-  frog: Species,
-  newt: Species,
-  larva: Int,
-  pupa: Int,
-  adult_midge: Int,
-  spawn: Int,
-  tadpole: Int,
-  adult_frog: Int,
-}
-
-// Midges grow in a line, and frogs in a circle. Nobody has seen a pupa.
-fn stock_living_pond(class: Class) -> LivingPond {
-  (algae, leaves) = (add_species(class.ann, "Algae"), stage_of_new_species(class, "Dead leaves"))
-  midge = add_species(class.ann, "Midge", ["larva", "pupa", "adult midge"])
-  frog = add_species(class.ann, "Frog", ["spawn", "tadpole", "adult frog"])
-  (newt, snake) = (add_species(class.ann, "Newt"), stage_of_new_species(class, "Snake"))
-  [larva, pupa, adult_midge] = midge.stages else panic("it has three stages")
-  [spawn, tadpole, adult_frog] = frog.stages else panic("it has three stages")
-  expect put_kind(class.teacher, algae.stages[0], "producer").status() == 204
-  expect put_kind(class.teacher, leaves, "basic_food").status() == 204
-  for (eater, food) in [
-    (larva, leaves),
-    (tadpole, algae.stages[0]),
-    (adult_frog, adult_midge),
-    (newt.stages[0], spawn),
-    (snake, adult_frog),
-  ] {
-    add_link(class, eater, food)
-  }
-
-  for (stage, earlier) in [
-    (pupa, larva),
-    (adult_midge, pupa),
-    (tadpole, spawn),
-    (adult_frog, tadpole),
-    (spawn, adult_frog),
-  ] {
-    expect put_join(class.teacher, stage, earlier).status() == 204
-  }
-
-  for stage in [pupa, adult_midge, spawn] {
-    expect put_kind(class.teacher, stage, "non_feeding").status() == 204
-  }
-
-  LivingPond { algae, midge, frog, newt, larva, pupa, adult_midge, spawn, tadpole, adult_frog }
-}
-
-fn with_living_pond(scene: fn(Class, LivingPond)) {
-  with_server(() => {
-    class = add_class()
-    scene(class, stock_living_pond(class))
   })
 }
 
@@ -1132,28 +878,6 @@ test "if a link is approved as its eater is marked as not feeding, just one of t
   })
 }
 
-data WebStage is Json { name: Text, lives_on: Int?, is_fed: Bool }
-
-fn web_stages(class: Class, season: Str = "spring") -> List<WebStage> {
-  json.decode<List<WebStage>>(class.bo.get("/seasons/{season}/web").json_at("stages"))
-}
-
-fn unfed_names(class: Class, season: Str = "spring") -> Text {
-  web_stages(class, season)
-    .filter(stage => not stage.is_fed)
-    .map(stage => copy stage.name)
-    .join(", ")
-}
-
-data ChainEntry is Json { name: Text, grown: Bool = false }
-
-fn spring_chains(class: Class) -> List<Text> {
-  items = class.bo.get("/seasons/spring/chains").json_at("items")
-  json.decode<List<List<ChainEntry>>>(items).map(chain => {
-    chain.map(entry => entry.name + if entry.grown { " (grown)" } else { "" }).join(", ")
-  })
-}
-
 test "a stage that doesn't feed lives on the first one back that does" {
   with_living_pond((class, pond) => {
     web = class.bo.get("/seasons/spring/web")
@@ -1190,12 +914,6 @@ test "a larva that's only fed in spring doesn't support a summer adult" {
   })
 }
 
-// The larva eats spawn in place of dead leaves.
-fn close_the_circle(class: Class, pond: LivingPond) {
-  expect put_status(class.teacher, 1, "rejected").status() == 204
-  add_link(class, pond.larva, pond.spawn)
-}
-
 test "a circle of eating and growing doesn't feed itself" {
   with_living_pond((class, pond) => {
     close_the_circle(class, pond)
@@ -1218,12 +936,6 @@ test "a stage that doesn't feed is unfed if none before it does" {
 }
 
 // ## Looking further ahead
-
-// Each is like "hunger: spawn, Snake".
-fn caused_waves(reply: Reply) -> List<Text> {
-  waves = waves_in(reply)
-  List.filled_by(waves.size, at => "{reply.text_at("outcome.waves.{at}.cause")}: {waves[at]}")
-}
 
 fn marks_in(reply: Reply) -> List<Text> {
   ["right", "wrong", "missed"].map(list => names_at(reply, "outcome.prediction.{list}"))
@@ -1361,22 +1073,6 @@ test "a database from before life cycles reads as it did, with the span `now` an
 }
 
 // ## Approving in one go
-
-fn post_approvals(by: TestClient, seen_by: Int? = none, season: Str = "spring") -> Reply {
-  body = seen_by.map(people => json.object().put("seen_by", people).finish()) else `{}`
-  by.post("/seasons/{season}/approvals", body)
-}
-
-fn expect_approvals(reply: Reply, approved: [Int], pending: [Int]) {
-  expect reply.status() == 200
-  expect reply.body == json.object().put("approved", approved).put("pending", pending).finish()
-}
-
-fn listed_links(class: Class) -> List<class_model.Link> {
-  json.decode<List<class_model.Link>>(class.bo.get("/links").json_at("items"))
-}
-
-fn link_statuses(class: Class) -> List<Text> { listed_links(class).map(link => copy link.status) }
 
 data Dip { algae: Int, flea: Int, tadpole: Int, beetle: Int, newt: Int }
 
@@ -1531,8 +1227,6 @@ test "if an eater is marked as not feeding as links are approved in one go, one 
 // ## Generated lessons, against a model
 
 const lesson_seasons: List<Text> = ["spring", "spring", "spring", "winter"]
-
-fn pick<T: Copy + Owned>(edit rng: Rng, choices: [T]) -> T { copy choices[rng.below(choices.size)] }
 
 // Some stages are added after other species, so that a species' ids aren't next to one another.
 fn add_species_in_both(class: Class) -> Records {
@@ -1829,17 +1523,6 @@ test "a link that's seen again as its last observation is deleted still has an o
 
 // ## Every route
 
-// The access test knows a row by its number alone. If tables share numbers, it can take one class's
-// species 9 for the other's stage 9.
-fn with_distinct_ids(scene: fn()) {
-  offsets: Sql = """
-    select setval('class_id_seq', 1000), setval('person_id_seq', 2000),
-      setval('species_id_seq', 3000), setval('stage_id_seq', 4000), setval('link_id_seq', 5000),
-      setval('observation_id_seq', 6000), setval('experiment_id_seq', 7000)
-    """
-  test_db.run(main, database.Migrations.steps, inserts: [offsets], scene)
-}
-
 fn set_up_class(name: Str) -> Customer {
   class = add_class(name)
   algae = add_species(class.ann, "{name} algae")
@@ -1919,10 +1602,6 @@ test "any text is saved, or else refused by its field's name" (pieces: List<Piec
 }
 
 // ## Writes that have a query
-
-fn is_bad_field(reply: Reply, field: Str) -> Bool {
-  reply.status() == 400 and reply.text_at("field") == field
-}
 
 // Algae is stage 1 and Newt is stage 2. Their link is pending.
 fn with_one_meal_seen(scene: fn(Class)) {
@@ -2004,30 +1683,6 @@ test "every write refuses any query by its first parameter, and saves nothing" (
 }
 
 // ## Requests that are under way
-
-// The method and a path of each route that takes a teacher's or a pupil's token.
-fn class_routes() -> List<(Text, Text)> {
-  routes = served_routes().filter(((_, pattern)) => {
-    not ["/classes", "/teachers", "/healthz"].any(prefix => pattern.starts_with(prefix))
-  })
-
-  expect not routes.is_empty()
-  routes.map(((method, pattern)) => {
-    (copy method, pattern.replace(":season", "spring").replace(":id", "2"))
-  })
-}
-
-// Until `scene` ends, a request that saves an observation has to wait, with its class's lock held.
-fn with_observations_held_up(scene: fn()) {
-  var patient = test_db.of_scene()
-  patient.idle_transaction_timeout = none
-  with db.Pool = db.new_pool(), db.Db = patient {
-    db.transaction_no_retry(tx => {
-      _ = tx.execute_and_count("lock table observation in exclusive mode")
-      scene()
-    })
-  }
-}
 
 test "no route takes a token that was replaced while the request's body was arriving" {
   with_server(() => {
@@ -2205,14 +1860,6 @@ test "while the database is down, calls are refused and nobody is signed out" {
 }
 
 // ## What's private
-
-// A snail that eats algae, which is a producer.
-fn stock_small_pond(class: Class) -> (Species, Species) {
-  (algae, snail) = (add_species(class.ann, "Algae"), add_species(class.ann, "Snail"))
-  expect put_kind(class.teacher, algae.stages[0], "producer").status() == 204
-  add_link(class, snail.stages[0], algae.stages[0])
-  (algae, snail)
-}
 
 // Ids are counted across the whole service, so a gap in them shows that a row was added somewhere.
 // In these two tests, both worlds therefore add the same number of rows.
