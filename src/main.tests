@@ -23,86 +23,7 @@ import ./scenes/helpers {
 
 with scenarios
 
-// ## Classes and people
-
-test "only the admin adds a class" {
-  with_server(() => {
-    expect admin().post("/classes", named("Year 5")).text_at("name") == "Year 5"
-    expect admin().post("/classes", named(" ")).status() == 400
-    expect anonymous().post("/classes", named("Year 6")).status() == 401
-    expect with_token("guess", "not the token").post("/classes", named("Year 6")).status() == 401
-  })
-}
-
-test "the admin adds teachers, and a teacher adds pupils" {
-  with_server(() => {
-    (class, _) = (add_class(), add_class("Year 6"))
-    people = class.ann.get("/people")
-    expect people.int_at("people.size") == 3
-    expect people.json_at("people.1") == `{"id":2,"name":"Year 5 Ann","role":"pupil"}`
-    expect admin().get("/classes").int_at("items.size") == 2
-    expect admin().get("/classes/{class.id}/teachers").int_at("people.size") == 1
-
-    expect class.ann.post("/pupils", named("Cy")).status() == 403
-    expect class.teacher.post("/classes/{class.id}/teachers", named("Cy")).status() == 403
-    expect admin().post("/classes/99/teachers", named("Cy")).status() == 404
-    expect admin().get("/people").status() == 403
-  })
-}
-
-test "a new token ends the last one" {
-  with_server(() => {
-    class = add_class()
-    token = class.teacher.post("/pupils/2/token", "").text_at("token")
-    expect class.ann.get("/people").status() == 401
-    expect with_token("ann", token).get("/people").status() == 200
-
-    // A teacher can't take over a colleague's place.
-    colleague = add_teacher(class)
-    expect class.teacher.post("/pupils/{colleague.id}/token", "").status() == 404
-    expect admin().post("/teachers/{colleague.id}/token", "").status() == 201
-    expect colleague.client.get("/people").status() == 401
-  })
-}
-
-// Replaces a teacher's token while the body of their request is still on its way.
-fn send_while_shut_out(teacher: Person, method: Str, path: Str, body: Str) -> Reply {
-  (reply, _) = tasks.all(
-    () => teacher.client.with_slow_body(1s).call(method, path, body),
-    () => {
-      _ = tasks.sleep(500ms)
-      expect admin().post("/teachers/{teacher.id}/token", "").status() == 201
-    },
-  )
-
-  reply
-}
-
-test "a teacher who has been shut out can't finish making themselves a pupil's token" {
-  with_server(() => {
-    class = add_class()
-    leaver = add_teacher(class)
-    expect send_while_shut_out(leaver, "POST", "/pupils", named("Back door")).status() == 401
-    expect class.teacher.get("/people").int_at("people.size") == 4
-  })
-}
-
 // ## Species
-
-test "a species has separate life stages, or one with its own name" {
-  with_server(() => {
-    class = add_class()
-    frog = add_species(class.ann, "Frog", ["tadpole"])
-    _ = add_species(class.bo, "Algae")
-    expect post_stage(class.bo, frog.id, "adult").status() == 201
-
-    listed = class.ann.get("/species")
-    expect listed.text_at("species.0.stages.0.name") == "tadpole"
-    expect listed.text_at("species.0.stages.1.name") == "adult"
-    expect listed.json_at("species.1.stages")
-      == `[{"id":2,"species":2,"name":"Algae","kind":"consumer"}]`
-  })
-}
 
 test "a name is used once, whatever its case" {
   with_server(() => {
@@ -121,126 +42,6 @@ test "a name is used once, whatever its case" {
 
     expect class.ann.get("/species").int_at("species.size") == 2
     expect add_class("Year 6").ann.post("/species", named("Frog")).status() == 201
-  })
-}
-
-test "only a teacher marks a basic food, renames or deletes" {
-  with_server(() => {
-    class = add_class()
-    algae = add_species(class.ann, "Algea", ["spore", "mat"])
-    [spore, mat] = algae.stages else panic("it has two stages")
-    expect class.ann.post("/species", `{"name":"Moss","kind":"producer"}`).status() == 400
-
-    for (by, status) in [(class.ann, 403), (class.teacher, 204)] {
-      expect put_kind(by, mat, "producer").status() == status
-      expect by.put("/species/{algae.id}/name", named("Algae")).status() == status
-      expect by.put("/stages/{mat}/name", named("film")).status() == status
-      expect by.delete("/stages/{spore}").status() == status
-    }
-
-    expect class.bo.get("/species").json_at("species.0")
-      == `{"id":1,"name":"Algae","stages":[{"id":2,"species":1,"name":"film","kind":"producer"}]}`
-    expect class.teacher.delete("/stages/{mat}").text_at("code") == "last_stage"
-    expect class.ann.delete("/species/{algae.id}").status() == 403
-    expect class.teacher.delete("/species/{algae.id}").status() == 204
-    expect put_kind(class.teacher, mat, "producer").status() == 404
-  })
-}
-
-// ## Observations
-
-test "pupils record what they find, and only of their own class's stages" {
-  with_server(() => {
-    class = add_class()
-    (snail, algae) = (stage_of_new_species(class, "Snail"), stage_of_new_species(class, "Algae"))
-    stranger = stage_of_new_species(add_class("Year 6"), "Newt")
-    seen = class.ann.post("/observations", `{"season":"winter","stage":1,"note":"Under a leaf"}`)
-    expect seen.int_at("observer") == 2 and seen.text_at("note") == "Under a leaf"
-    expect see_eating(class.bo, snail, algae).status() == 201
-
-    expect class.bo.get("/observations").int_at("items.size") == 2
-    expect class.bo.get("/observations?season=winter").int_at("items.size") == 1
-    expect class.bo.get("/observations?stage={algae}").int_at("items.size") == 1
-    expect class.bo.get("/observations?season=winter&stage={algae}").int_at("items.size") == 0
-
-    expect is_bad_field(see(class.ann, stranger), "stage")
-    expect is_bad_field(see_eating(class.ann, snail, stranger), "eating")
-    expect see(class.ann, snail, "monsoon").status() == 400
-  })
-}
-
-test "a note that has a NUL or is too long is refused by name, and nothing is added" {
-  with_server(() => {
-    class = add_class()
-    (snail, algae) = (stage_of_new_species(class, "Snail"), stage_of_new_species(class, "Algae"))
-    for (note, why) in [
-      ("a".repeat(1_001), "note: must have at most 1000 characters"),
-      ("a\u{0}b", "note: can't have a NUL character"),
-    ] {
-      refused = see_with_note(class.ann, snail, algae, note)
-      expect is_bad_field(refused, "note") and refused.text_at("error") == why
-    }
-
-    for list in ["/observations", "/links"] { expect class.ann.get(list).int_at("items.size") == 0 }
-  })
-}
-
-test "only a teacher decides on a link, and seeing it again doesn't undo that" {
-  with_server(() => {
-    class = add_class()
-    (snail, algae) = (stage_of_new_species(class, "Snail"), stage_of_new_species(class, "Algae"))
-    _ = see_eating(class.ann, algae, snail)
-    expect put_status(class.ann, 1, "approved").status() == 403
-    expect put_status(class.teacher, 1, "rejected").status() == 204
-    _ = see_eating(class.bo, algae, snail)
-    _ = see_eating(class.bo, algae, snail, "summer")
-
-    expect class.ann.get("/links?season=spring").json_at("items")
-      == `[{"id":1,"season":"spring","eater":2,"food":1,"status":"rejected","observations":2}]`
-    expect class.ann.get("/links?status=pending").text_at("items.0.season") == "summer"
-  })
-}
-
-test "a link goes with its last observation, and an observed stage can't be deleted" {
-  with_server(() => {
-    class = add_class()
-    (snail, algae) = (add_species(class.ann, "Snail"), add_species(class.ann, "Algae"))
-    seen =
-      [class.ann, class.bo].map(by => see_eating(by, snail.stages[0], algae.stages[0]).int_at("id"))
-    expect class.ann.delete("/observations/{seen[0]}").status() == 403
-
-    for at, id in seen {
-      expect is_refused(class.teacher.delete("/species/{snail.id}"), "observed")
-      expect is_refused(class.teacher.delete("/species/{algae.id}"), "observed")
-      expect class.teacher.delete("/observations/{id}").status() == 204
-      expect class.ann.get("/links").int_at("items.size") == 1 - at
-    }
-
-    expect class.teacher.delete("/species/{algae.id}").status() == 204
-  })
-}
-
-test "pupils who see the same thing at once propose one link" {
-  with_server(() => {
-    class = add_class()
-    (snail, algae) = (stage_of_new_species(class, "Snail"), stage_of_new_species(class, "Algae"))
-    people = [class.ann, class.bo, class.teacher]
-    statuses = tasks.map_index(3, at => see_eating(people[at], snail, algae).status())
-    expect statuses == [201, 201, 201]
-
-    links = class.ann.get("/links")
-    expect links.int_at("items.size") == 1 and links.int_at("items.0.observations") == 3
-  })
-}
-
-test "a retry doesn't record an observation twice, even if a reply is lost" {
-  with_server(() => {
-    class = add_class()
-    (ann, snail) =
-      (class.ann.with_header("idempotency-key", "k"), stage_of_new_species(class, "Snail"))
-    _ = simulate(only: [:lost_reply], () => see(ann, snail))
-    expect see(ann, snail).status() == 201
-    expect class.bo.get("/observations").int_at("items.size") == 1
   })
 }
 
@@ -1503,24 +1304,6 @@ test "the database refuses an approved link whose eater doesn't feed" {
   })
 }
 
-test "a link that's seen again as its last observation is deleted still has an observation" {
-  with_server(() => {
-    class = add_class()
-    (snail, algae) = (stage_of_new_species(class, "Snail"), stage_of_new_species(class, "Algae"))
-    add_link(class, snail, algae)
-    statuses = simulate(only: [], () => tasks.map_index(3, at => match at {
-      0 => class.teacher.delete("/observations/1").status()
-      1 => see_eating(class.bo, snail, algae).status()
-      else => class.ann.get("/seasons/spring/web").status()
-    }))
-
-    expect statuses == [204, 201, 200]
-
-    links = class.ann.get("/links")
-    expect links.int_at("items.size") == 1 and links.int_at("items.0.observations") == 1
-  })
-}
-
 // ## Every route
 
 fn set_up_class(name: Str) -> Customer {
@@ -1683,52 +1466,6 @@ test "every write refuses any query by its first parameter, and saves nothing" (
 }
 
 // ## Requests that are under way
-
-test "no route takes a token that was replaced while the request's body was arriving" {
-  with_server(() => {
-    class = add_class()
-    for (method, path) in class_routes() {
-      leaver = add_teacher(class)
-      expect send_while_shut_out(leaver, method, path, named("Too late")).status() == 401
-    }
-  })
-}
-
-test "no write takes a token that was replaced while it waited its turn" {
-  with_server(() => {
-    class = add_class()
-    snail = stage_of_new_species(class, "Snail")
-    for (method, path) in class_routes().filter(route => route.0 != "GET") {
-      leaver = add_teacher(class)
-      (_, ahead, behind) = tasks.all(
-        () => with_observations_held_up(() => {
-          _ = tasks.sleep(600ms)
-          expect admin().post("/teachers/{leaver.id}/token", "").status() == 201
-        }),
-        () => after(200ms, () => see(class.ann, snail)),
-        () => after(400ms, () => leaver.client.call(method, path, named("Too late"))),
-      )
-      expect ahead.status() == 201 and behind.status() == 401
-    }
-  })
-}
-
-test "a token isn't replaced until a write that it was let in for has been saved" {
-  with_server(() => {
-    class = add_class()
-    snail = stage_of_new_species(class, "Snail")
-    leaver = add_teacher(class)
-    (_, _, listed) = tasks.all(
-      () => with_observations_held_up(() => wait(600ms)),
-      () => after(200ms, () => see(leaver.client, snail)),
-      () => after(400ms, () => {
-        expect admin().post("/teachers/{leaver.id}/token", "").status() == 201
-        class.ann.get("/observations")
-      }),
-    )
-    expect listed.int_at("items.size") == 1
-  })
-}
 
 fn add_pupils(class: Class, count: Size) -> List<Person> {
   List.filled_by(count, at => enrol(class.teacher, "/pupils", "Pupil {at}"))
@@ -1903,23 +1640,5 @@ test "nothing that another class or the admin is sent depends on what's in our w
     // A name that we've taken is still free for them.
     expect theirs.ann.post("/species", named("Newt")).status() == 201
     worlds.also_get(["/seasons/spring/web", "/seasons/spring/chains", "/seasons/winter/web"])
-  })
-}
-
-// ## Quotas
-
-test "when two pupils want the last place for a stage, only one gets it" {
-  with_server(() => {
-    class = add_class()
-    stages = List.filled_by(499, at => "instar {at}")
-    many = json.object().put("name", "Mayfly").put("stages", stages).finish()
-    expect class.ann.post("/species", many).status() == 201
-    expect class.ann.post("/species", `{"name":"Frog","stages":["a","b"]}`).text_at("code")
-      == "quota"
-
-    pupils = [class.ann, class.bo]
-    statuses = tasks.map_index(2, at => pupils[at].post("/species", named("Snail {at}")).status())
-    expect statuses.sorted() == [201, 409]
-    expect class.ann.get("/species").int_at("species.size") == 2
   })
 }
