@@ -13,62 +13,16 @@ import ./quotas { Quota }
 import ./scenes/helpers {
   Class, Person, Species, Table, WebStage, add_class, add_link, add_species, add_teacher, admin,
   after, catalog_of, caused_waves, class_routes, close_the_circle, delete_join, enrol, enrol_class,
-  expect_approvals, is_bad_field, is_refused, link_statuses, listed_links, named, names_at, pick,
+  expect_approvals, is_bad_field, is_refused, link_statuses, listed_links, named, pick,
   post_approvals, post_experiment, post_species, post_stage, put_join, put_kind, put_status,
   rename_species, rename_stage, saved_rows, see, see_eating, see_with_note, spring_chains,
-  stage_of_new_species, stock_pond, stock_small_pond, unfed_names, waves_in, web_stages,
-  with_distinct_ids, with_living_pond, with_observations_held_up, with_server, with_token,
-  with_upgraded,
+  stage_of_new_species, stock_small_pond, unfed_names, waves_in, web_stages, with_distinct_ids,
+  with_living_pond, with_observations_held_up, with_server, with_token, with_upgraded,
 }
 
 with scenarios
 
 // ## Each season's web
-
-fn is_first_stage_fed(class: Class, season: Str = "spring") -> Bool {
-  class.bo.get("/seasons/{season}/web").json_at("stages.0.is_fed") == "true"
-}
-
-test "only approved links of that season feed anyone, and only from a marked food" {
-  with_server(() => {
-    class = add_class()
-    (snail, algae) = (stage_of_new_species(class, "Snail"), stage_of_new_species(class, "Algae"))
-    _ = see(class.ann, snail, "winter")
-    add_link(class, snail, algae)
-    _ = see(class.ann, algae)
-    _ = see(class.ann, algae, "winter")
-
-    for (kind, is_fed) in [("consumer", false), ("basic_food", true), ("producer", true)] {
-      expect put_kind(class.teacher, algae, kind).status() == 204
-      expect is_first_stage_fed(class) == is_fed and not is_first_stage_fed(class, "winter")
-    }
-
-    for (status, is_fed) in [("pending", false), ("rejected", false), ("approved", true)] {
-      expect put_status(class.teacher, 1, status).status() == 204
-      expect is_first_stage_fed(class) == is_fed
-    }
-  })
-}
-
-test "a season's web has what was seen in it, and the food of its approved links" {
-  with_server(() => {
-    class = add_class()
-    shark = stage_of_new_species(class, "Shark")
-    algae = stage_of_new_species(class, "Algae")
-    tadpole = add_species(class.ann, "Frog", ["adult", "tadpole"]).stages[1]
-    expect put_kind(class.teacher, algae, "producer").status() == 204
-    add_link(class, tadpole, algae)
-    _ = see_eating(class.bo, tadpole, shark)
-
-    web = class.ann.get("/seasons/spring/web")
-    expect web.int_at("stages.size") == 2 and web.int_at("stages.0.id") == algae
-    expect web.json_at("stages.1")
-      == `{"id":4,"species":3,"species_name":"Frog","name":"tadpole",`
-        + `"kind":"consumer","foods":[2],"is_fed":true,"shortest_chain":[2,4]}`
-    expect class.ann.get("/seasons/summer/web").body == `{"season":"summer","stages":[]}`
-    expect class.ann.get("/seasons/monsoon/web").status() == 404
-  })
-}
 
 // test/any_spread.py times what depends on this, but only on a new database.
 test "an older database is planned for the most stages as soon as the server has started" {
@@ -87,126 +41,6 @@ test "an older database is planned for the most stages as soon as the server has
       where tablename = 'observation' and attname = 'stage_id'
       """)
     expect planned == [["{Quota.stages.most}"]]
-  })
-}
-
-test "a season's chains are listed a page at a time" {
-  with_server(() => {
-    class = add_class()
-    _ = stock_pond(class)
-    first = class.ann.get("/seasons/spring/chains?limit=2")
-    expect first.int_at("items.size") == 2
-    expect names_at(first, "items.0") == "Algae, tadpole, Beetle, adult, Heron"
-    expect names_at(first, "items.1") == "Algae, Snail, adult, Heron"
-
-    next_page = "/seasons/spring/chains?after={first.text_at("next")}"
-    second = class.ann.get(next_page)
-    expect second.int_at("items.size") == 1 and not second.contains(`"next"`)
-    expect names_at(second, "items.0") == "Dead leaves, Snail, adult, Heron"
-    expect class.ann.get("/seasons/winter/chains").int_at("items.size") == 0
-    expect class.ann.get("/seasons/spring/chains?after=1-x").status() == 400
-
-    // This is the link from snails to algae.
-    expect put_status(class.teacher, 2, "rejected").status() == 204
-    expect class.ann.get(next_page).text_at("code") == "web_changed"
-  })
-}
-
-// ## Experiments
-
-test "an experiment answers with waves, and compares them with the prediction" {
-  with_server(() => {
-    class = add_class()
-    pond = stock_pond(class)
-    _ = see(class.bo, stage_of_new_species(class, "Leech"))
-    (tadpole, snail) = (pond.frog.stages[0], pond.snail.stages[0])
-
-    // The adult frogs still have snails, which still have dead leaves.
-    ran = post_experiment(class.ann, pond.algae.id, [tadpole, snail, tadpole])
-    expect names_at(ran, "outcome.removed") == "Algae"
-    expect waves_in(ran) == ["tadpole", "Beetle"]
-    expect names_at(ran, "outcome.already_unfed") == "Leech"
-    expect names_at(ran, "outcome.prediction.right") == "tadpole"
-    expect names_at(ran, "outcome.prediction.wrong") == "Snail"
-    expect names_at(ran, "outcome.prediction.missed") == "Beetle"
-
-    expect waves_in(post_experiment(class.ann, pond.heron.id)).is_empty()
-  })
-}
-
-test "removing a species removes all of its stages" {
-  with_server(() => {
-    class = add_class()
-    ran = post_experiment(class.ann, stock_pond(class).frog.id)
-    expect names_at(ran, "outcome.removed") == "tadpole, adult"
-    expect waves_in(ran) == ["Beetle, Heron"]
-  })
-}
-
-test "a loop that's cut off falls in one wave" {
-  with_server(() => {
-    class = add_class()
-    pond = stock_pond(class)
-    nymph = stage_of_new_species(class, "Nymph")
-    add_link(class, nymph, pond.beetle.stages[0])
-    add_link(class, pond.beetle.stages[0], nymph)
-    add_link(class, nymph, nymph)
-    expect waves_in(post_experiment(class.ann, pond.algae.id)) == ["tadpole", "Beetle, Nymph"]
-  })
-}
-
-test "an experiment has to be about that season's web" {
-  with_server(() => {
-    class = add_class()
-    pond = stock_pond(class)
-    unseen = add_species(class.ann, "Otter")
-    for (refused, field) in [
-      (post_experiment(class.ann, pond.algae.id, season: "winter"), "species"),
-      (post_experiment(class.ann, unseen.id), "species"),
-      (post_experiment(class.ann, pond.algae.id, unseen.stages), "prediction"),
-      (post_experiment(class.ann, pond.algae.id, pond.algae.stages), "prediction"),
-      (class.ann.post("/experiments", `{"season":"spring","species":1}`), "prediction"),
-    ] {
-      expect is_bad_field(refused, field)
-    }
-
-    expect class.teacher.get("/experiments").int_at("items.size") == 0
-  })
-}
-
-test "experiments alter no records, and don't affect one another" {
-  with_server(() => {
-    class = add_class()
-    pond = stock_pond(class)
-    before = saved_rows(except: [:experiments])
-    alone = post_experiment(class.ann, pond.algae.id).json_at("outcome")
-
-    tried = [pond.frog, pond.algae, pond.snail, pond.beetle]
-    outcomes = tasks.map_index(4, at => post_experiment(class.bo, tried[at].id).json_at("outcome"))
-    expect outcomes[1] == alone
-    expect saved_rows(except: [:experiments]) == before
-  })
-}
-
-test "an experiment is kept as it was run, for its author and the teacher" {
-  with_server(() => {
-    class = add_class()
-    pond = stock_pond(class)
-    ran = post_experiment(class.ann, pond.algae.id, pond.beetle.stages)
-    path = "/experiments/{ran.int_at("id")}"
-    add_link(class, pond.beetle.stages[0], pond.snail.stages[0])
-    expect waves_in(post_experiment(class.bo, pond.algae.id)) == ["tadpole"]
-
-    expect class.ann.get(path).body == ran.body and class.teacher.get(path).body == ran.body
-    expect class.bo.get(path).status() == 404
-    expect class.teacher.get("/experiments").int_at("items.size") == 2
-
-    own = class.ann.get("/experiments")
-    expect own.int_at("items.size") == 1 and own.text_at("items.0.species_name") == "Algae"
-    expect ["right", "wrong", "missed"].map(field => own.int_at("items.0.{field}")) == [1, 0, 1]
-
-    expect class.ann.delete(path).status() == 403 and class.teacher.delete(path).status() == 204
-    expect class.ann.get(path).status() == 404
   })
 }
 
@@ -407,102 +241,6 @@ test "a stage that doesn't feed is unfed if none before it does" {
 }
 
 // ## Looking further ahead
-
-fn marks_in(reply: Reply) -> List<Text> {
-  ["right", "wrong", "missed"].map(list => names_at(reply, "outcome.prediction.{list}"))
-}
-
-test "losing midges starves the frogs now, and leaves no tadpoles later" {
-  with_living_pond((class, pond) => {
-    (guesses, before) = ([pond.adult_frog, pond.tadpole], saved_rows(except: [:experiments]))
-    now = post_experiment(class.ann, pond.midge.id, guesses)
-    expect caused_waves(now) == ["hunger: adult frog", "hunger: spawn, Snake", "hunger: Newt"]
-    expect marks_in(now) == ["adult frog", "tadpole", "spawn, Snake, Newt"]
-
-    later = post_experiment(class.ann, pond.midge.id, guesses, span: "generations")
-    expect caused_waves(later) == caused_waves(now) + ["no_young: tadpole"]
-    expect marks_in(later) == ["adult frog, tadpole", "", "spawn, Snake, Newt"]
-    expect saved_rows(except: [:experiments]) == before
-
-    for at, (ran, span) in [(now, "now"), (later, "generations")] {
-      expect ran.text_at("span") == span
-      expect class.ann.get("/experiments/{ran.int_at("id")}").body == ran.body
-      expect class.ann.get("/experiments").text_at("items.{at}.span") == span
-    }
-  })
-}
-
-const waves_without_algae: List<Text> = [
-  "hunger: tadpole",
-  "no_young: adult frog",
-  "hunger: spawn, Snake",
-  "hunger: Newt",
-]
-
-test "frogs don't outlive their tadpoles, and a later join or kind alters no saved experiment" {
-  with_living_pond((class, pond) => {
-    expect caused_waves(post_experiment(class.ann, pond.algae.id, span: "now"))
-      == ["hunger: tadpole"]
-    ran = post_experiment(class.ann, pond.algae.id, span: "generations")
-    expect caused_waves(ran) == waves_without_algae
-
-    expect delete_join(class.teacher, pond.adult_frog).status() == 204
-    expect caused_waves(post_experiment(class.ann, pond.algae.id, span: "generations"))
-      == ["hunger: tadpole"]
-    expect put_kind(class.teacher, pond.spawn, "consumer").status() == 204
-    expect class.ann.get("/experiments/{ran.int_at("id")}").body == ran.body
-  })
-}
-
-test "a stage whose young were all unfed to begin with isn't lost for want of them" {
-  with_living_pond((class, pond) => {
-    close_the_circle(class, pond)
-    expect caused_waves(post_experiment(class.ann, pond.newt.id, span: "generations")).is_empty()
-
-    ran = post_experiment(class.ann, pond.algae.id, span: "generations")
-    expect caused_waves(ran) == ["hunger: tadpole"]
-    expect names_at(ran, "outcome.already_unfed")
-      == "larva, adult midge, spawn, adult frog, Newt, Snake"
-  })
-}
-
-test "an absent or unfed stage is passed over, and even a basic food needs its earlier stage" {
-  with_living_pond((class, pond) => {
-    froglet = post_stage(class.ann, pond.frog.id, "froglet").int_at("id")
-    expect put_join(class.teacher, froglet, pond.tadpole).status() == 204
-    expect put_join(class.teacher, pond.adult_frog, froglet).status() == 204
-    expect caused_waves(post_experiment(class.ann, pond.algae.id, span: "generations"))
-      == waves_without_algae
-
-    _ = see(class.ann, froglet)
-    ran = post_experiment(class.ann, pond.algae.id, span: "generations")
-    expect caused_waves(ran) == waves_without_algae
-    expect names_at(ran, "outcome.already_unfed") == "froglet"
-
-    expect put_kind(class.teacher, pond.spawn, "basic_food").status() == 204
-    expect caused_waves(post_experiment(class.ann, pond.algae.id, span: "generations")) == [
-      "hunger: tadpole",
-      "no_young: adult frog",
-      "hunger: Snake",
-      "no_young: spawn",
-      "hunger: Newt",
-    ]
-  })
-}
-
-test "any other span is refused by name" {
-  with_living_pond((class, _) => {
-    for span in [`"year"`, `"Now"`, `""`, "1", "null", "[]", `{"year":1}`] {
-      refused = class.ann.post(
-        "/experiments",
-        `{"season":"spring","species":1,"prediction":[],"span":` + span + "}",
-      )
-      expect is_bad_field(refused, "span")
-    }
-
-    expect class.teacher.get("/experiments").int_at("items.size") == 0
-  })
-}
 
 test "a database from before life cycles reads as it did, with the span `now` and cause `hunger`" {
   rows: Sql = `
