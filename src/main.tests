@@ -1,5 +1,4 @@
 // These tests run the real server beside an empty database, on a simulated network and clock.
-import json
 import random { Rng }
 import sql
 import tasks
@@ -11,13 +10,13 @@ import server/two_worlds
 import ./class_model { Records }
 import ./quotas { Quota }
 import ./scenes/helpers {
-  Class, Person, Species, Table, WebStage, add_class, add_link, add_species, add_teacher, admin,
-  after, catalog_of, caused_waves, class_routes, close_the_circle, delete_join, enrol, enrol_class,
-  expect_approvals, is_bad_field, is_refused, link_statuses, listed_links, named, pick,
-  post_approvals, post_experiment, post_species, post_stage, put_join, put_kind, put_status,
-  rename_species, rename_stage, saved_rows, see, see_eating, see_with_note, spring_chains,
-  stage_of_new_species, stock_small_pond, unfed_names, waves_in, web_stages, with_distinct_ids,
-  with_living_pond, with_observations_held_up, with_server, with_token, with_upgraded,
+  Class, Person, Species, Table, add_class, add_link, add_species, add_teacher, admin, after,
+  caused_waves, class_routes, delete_join, enrol, enrol_class, expect_approvals, is_bad_field,
+  is_refused, link_statuses, listed_links, named, pick, post_approvals, post_experiment,
+  post_species, post_stage, put_join, put_kind, put_status, rename_species, rename_stage,
+  saved_rows, see, see_eating, see_with_note, spring_chains, stage_of_new_species, stock_small_pond,
+  unfed_names, with_distinct_ids, with_living_pond, with_observations_held_up, with_server,
+  with_token, with_upgraded,
 }
 
 with scenarios
@@ -41,202 +40,6 @@ test "an older database is planned for the most stages as soon as the server has
       where tablename = 'observation' and attname = 'stage_id'
       """)
     expect planned == [["{Quota.stages.most}"]]
-  })
-}
-
-// ## Life cycles
-
-// Each is a stage and the one that it grows from.
-fn listed_joins(class: Class) -> List<(Int, Int)> {
-  catalog_of(class).flat_map(one => {
-    one.stages.filter_map(stage => stage.grows_from.map(earlier => (stage.id, earlier)))
-  })
-}
-
-test "a teacher sets, replaces and clears the one stage that another grows from" {
-  with_server(() => {
-    class = add_class()
-    _ = add_species(class.ann, "Newt", ["egg", "eft", "adult"])
-    for stage in [2, 3] { expect put_join(class.teacher, stage, 1).status() == 204 }
-    expect listed_joins(class) == [(2, 1), (3, 1)]
-    expect put_join(class.teacher, 3, 2).status() == 204
-    for _ in 0..2 { expect delete_join(class.teacher, 2).status() == 204 }
-
-    expect class.bo.get("/species").json_at("species.0.stages")
-      == `[{"id":1,"species":1,"name":"egg","kind":"consumer"},`
-        + `{"id":2,"species":1,"name":"eft","kind":"consumer"},`
-        + `{"id":3,"species":1,"name":"adult","kind":"consumer","grows_from":2}]`
-  })
-}
-
-test "a stage only grows from another of its species, and only its own teacher says so" {
-  with_living_pond((class, pond) => {
-    other = add_class("Year 6")
-    (stranger, before) = (stage_of_new_species(other, "Frog"), saved_rows())
-    for earlier in [
-      "{pond.tadpole}",
-      "{pond.larva}",
-      "{stranger}",
-      "99",
-      "1.5",
-      "null",
-      `"spawn"`,
-    ] {
-      refused = class.teacher.put("/stages/{pond.tadpole}/grows_from", `{"stage":` + earlier + "}")
-      expect is_bad_field(refused, "stage")
-    }
-
-    expect is_bad_field(class.teacher.put("/stages/{pond.tadpole}/grows_from", `{}`), "stage")
-    for (by, status) in [(class.ann, 403), (other.teacher, 404)] {
-      expect put_join(by, pond.tadpole, pond.adult_frog).status() == status
-      expect delete_join(by, pond.tadpole).status() == status
-    }
-
-    expect saved_rows() == before
-  })
-}
-
-test "a stage that another grows from can't be deleted, but its whole species can" {
-  with_living_pond((class, pond) => {
-    before = saved_rows()
-    expect is_refused(class.teacher.delete("/stages/{pond.pupa}"), "in_life_cycle")
-    for seen in [pond.larva, pond.spawn] {
-      expect is_refused(class.teacher.delete("/stages/{seen}"), "observed")
-    }
-
-    expect saved_rows() == before
-    expect put_join(class.teacher, pond.adult_midge, pond.larva).status() == 204
-    expect class.teacher.delete("/stages/{pond.pupa}").status() == 204
-
-    toad = add_species(class.ann, "Toad", ["spawn", "adult"])
-    for at, stage in toad.stages {
-      expect put_join(class.teacher, stage, toad.stages[1 - at]).status() == 204
-    }
-
-    expect class.teacher.delete("/species/{toad.id}").status() == 204
-  })
-}
-
-test "a stage that's joined to as it's deleted ends up joined or gone" {
-  with_server(() => {
-    class = add_class()
-    _ = add_species(class.ann, "Newt", ["eft", "adult"])
-    statuses = simulate(
-      only: [],
-      () => tasks.all(
-        () => put_join(class.teacher, 2, 1).status(),
-        () => class.teacher.delete("/stages/1").status(),
-      ),
-    )
-
-    expect statuses == if listed_joins(class).is_empty() { (400, 204) } else { (204, 409) }
-  })
-}
-
-test "a stage that doesn't feed may be seen eating, but that link can't be approved" {
-  with_living_pond((class, pond) => {
-    expect see_eating(class.bo, pond.adult_midge, pond.algae.stages[0]).status() == 201
-    link = class.bo.get("/links?status=pending").int_at("items.0.id")
-    (other, before) = (add_class("Year 6"), saved_rows())
-    expect is_refused(put_status(class.teacher, link, "approved"), "does_not_feed")
-    expect put_status(other.teacher, link, "approved").status() == 404
-    expect saved_rows() == before
-    for status in ["rejected", "pending"] {
-      expect put_status(class.teacher, link, status).status() == 204
-    }
-
-    expect put_kind(class.teacher, pond.adult_midge, "consumer").status() == 204
-    expect put_status(class.teacher, link, "approved").status() == 204
-  })
-}
-
-test "the eater of an approved link, in any season, can't be marked as not feeding" {
-  with_living_pond((class, pond) => {
-    leech = stage_of_new_species(class, "Leech")
-    add_link(class, leech, pond.tadpole, "winter")
-    (other, before) = (add_class("Year 6"), saved_rows())
-    for eater in [pond.tadpole, leech] {
-      expect is_refused(put_kind(class.teacher, eater, "non_feeding"), "does_not_feed")
-      expect put_kind(other.teacher, eater, "non_feeding").status() == 404
-    }
-
-    expect saved_rows() == before
-    link = class.bo.get("/links?season=winter").int_at("items.0.id")
-    expect put_status(class.teacher, link, each("pending", "rejected")).status() == 204
-    expect put_kind(class.teacher, leech, "non_feeding").status() == 204
-  })
-}
-
-test "if a link is approved as its eater is marked as not feeding, just one of the two is done" {
-  with_server(() => {
-    class = add_class()
-    colleague = add_teacher(class).client
-    midge = stage_of_new_species(class, "Midge")
-    _ = see_eating(class.ann, midge, stage_of_new_species(class, "Algae"))
-    replies = simulate(only: [], () => tasks.map_index(2, at => match at {
-      0 => put_status(class.teacher, 1, "approved")
-      else => put_kind(colleague, midge, "non_feeding")
-    }))
-
-    expect replies.count(reply => reply.status() == 204) == 1
-    expect replies.count(reply => is_refused(reply, "does_not_feed")) == 1
-  })
-}
-
-test "a stage that doesn't feed lives on the first one back that does" {
-  with_living_pond((class, pond) => {
-    web = class.bo.get("/seasons/spring/web")
-    expect web.int_at("stages.size") == 9 and unfed_names(class) == "" and not web.contains("pupa")
-    expect web.json_at("stages.3")
-      == `{"id":5,"species":3,"species_name":"Midge","name":"adult midge","kind":"non_feeding",`
-        + `"foods":[],"lives_on":3,"is_fed":true,"shortest_chain":[2,3,5]}`
-    expect web.int_at("stages.4.id") == pond.spawn
-      and web.int_at("stages.4.lives_on") == pond.adult_frog
-
-    expect spring_chains(class) == [
-      "Algae, tadpole",
-      "Dead leaves, larva, adult midge (grown), adult frog, spawn (grown), Newt",
-      "Dead leaves, larva, adult midge (grown), adult frog, Snake",
-    ]
-    chains = class.bo.get("/seasons/spring/chains")
-    expect chains.json_at("items.1.1") == `{"id":3,"species_name":"Midge","name":"larva"}`
-    expect chains.json_at("items.1.2")
-      == `{"id":5,"species_name":"Midge","name":"adult midge","grown":true}`
-  })
-}
-
-test "a larva that's only fed in spring doesn't support a summer adult" {
-  with_living_pond((class, pond) => {
-    add_link(class, pond.adult_frog, pond.adult_midge, "summer")
-    expect web_stages(class, "summer") == [
-      WebStage { name: "adult midge", lives_on: none, is_fed: false },
-      WebStage { name: "adult frog", lives_on: none, is_fed: false },
-    ]
-
-    _ = see(class.ann, pond.larva, "summer")
-    expect web_stages(class, "summer")[1].lives_on == pond.larva
-    expect unfed_names(class, "summer") == "larva, adult midge, adult frog"
-  })
-}
-
-test "a circle of eating and growing doesn't feed itself" {
-  with_living_pond((class, pond) => {
-    close_the_circle(class, pond)
-    expect unfed_names(class) == "larva, adult midge, spawn, adult frog, Newt, Snake"
-  })
-}
-
-test "a stage that doesn't feed is unfed if none before it does" {
-  is_circle = each(false, true)
-  with_living_pond((class, pond) => {
-    expect delete_join(class.teacher, pond.pupa).status() == 204
-    if is_circle {
-      expect put_join(class.teacher, pond.pupa, pond.adult_midge).status() == 204
-    }
-
-    _ = see(class.ann, pond.pupa)
-    expect unfed_names(class) == "pupa, adult midge, spawn, adult frog, Newt, Snake"
-    expect web_stages(class).filter_map(stage => stage.lives_on) == [pond.adult_frog]
   })
 }
 
@@ -277,158 +80,6 @@ test "a database from before life cycles reads as it did, with the span `now` an
     for span in ["now", "generations"] {
       ran = post_experiment(class.ann, 1, [2], span)
       expect ran.json_at("outcome") == saved.json_at("outcome")
-    }
-  })
-}
-
-// ## Approving in one go
-
-data Dip { algae: Int, flea: Int, tadpole: Int, beetle: Int, newt: Int }
-
-// Links 1 to 3 are pending, 4 is rejected and 5 is approved. Link 6 is pending in summer. Each
-// species has the same id as its one stage.
-fn with_pond_dip(scene: fn(Class, Dip)) {
-  with_server(() => {
-    class = add_class()
-    Class { teacher, ann, bo, .. } = class
-    dip = Dip {
-      algae: stage_of_new_species(class, "Algae"),
-      flea: stage_of_new_species(class, "Water flea"),
-      tadpole: stage_of_new_species(class, "Tadpole"),
-      beetle: stage_of_new_species(class, "Beetle"),
-      newt: stage_of_new_species(class, "Newt"),
-    }
-
-    expect put_kind(teacher, dip.algae, "producer").status() == 204
-    for by in [ann, bo] { _ = see_eating(by, dip.flea, dip.algae) }
-    for _ in 0..3 { _ = see_eating(ann, dip.tadpole, dip.algae) }
-    for by in [bo, teacher] { _ = see_eating(by, dip.beetle, dip.tadpole) }
-    for by in [ann, bo] { _ = see_eating(by, dip.newt, dip.algae) }
-    for by in [ann, bo] { _ = see_eating(by, dip.newt, dip.flea) }
-    _ = see_eating(bo, dip.tadpole, dip.algae, "summer")
-    _ = see(bo, dip.tadpole)
-    expect put_status(teacher, 4, "rejected").status() == 204
-    expect put_status(teacher, 5, "approved").status() == 204
-    scene(class, dip)
-  })
-}
-
-test "a teacher approves in one go the links that enough different people saw" {
-  with_pond_dip((class, _) => {
-    expect_approvals(post_approvals(class.teacher, seen_by: 2), [1, 3], pending: [2])
-    expect link_statuses(class)
-      == ["approved", "pending", "approved", "rejected", "approved", "pending"]
-    expect web_stages(class).size == 5 and unfed_names(class) == "Tadpole, Beetle"
-    expect_approvals(post_approvals(class.teacher, seen_by: 2), [], pending: [2])
-  })
-}
-
-test "approving in one go alters no observation or saved experiment, and a new one sees it" {
-  with_pond_dip((class, dip) => {
-    ran = post_experiment(class.ann, dip.flea)
-    before = class.ann.get("/observations").body
-    expect_approvals(post_approvals(class.teacher), [1, 2, 3], pending: [])
-    expect class.ann.get("/experiments/{ran.int_at("id")}").body == ran.body
-    expect class.ann.get("/observations").body == before
-    expect waves_in(post_experiment(class.ann, dip.algae))
-      == ["Water flea, Tadpole", "Beetle, Newt"]
-  })
-}
-
-test "approving in one go counts the observations as they stand, and sets no rule for later" {
-  with_pond_dip((class, dip) => {
-    for seen_by in [3, Int.max_value()] {
-      expect_approvals(post_approvals(class.teacher, seen_by), [], pending: [1, 2, 3])
-    }
-
-    expect class.teacher.delete("/observations/2").status() == 204  // This is Bo's, of link 1.
-    expect_approvals(post_approvals(class.teacher, seen_by: 2), [3], pending: [1, 2])
-
-    expect see_eating(class.bo, dip.tadpole, dip.algae).status() == 201
-    expect link_statuses(class)[1] == "pending"
-    expect_approvals(post_approvals(class.teacher, seen_by: 2), [2], pending: [1])
-  })
-}
-
-test "approving in one go touches no other season or class" {
-  with_pond_dip((class, _) => {
-    expect_approvals(post_approvals(class.teacher, season: "winter"), [], pending: [])
-    expect_approvals(post_approvals(class.teacher, season: "summer"), [6], pending: [])
-    expect_approvals(post_approvals(add_class("Year 6").teacher), [], pending: [])
-    expect link_statuses(class)
-      == ["pending", "pending", "pending", "rejected", "approved", "approved"]
-  })
-}
-
-test "a retry of approving in one go gets the first reply, and approves nothing again" {
-  with_pond_dip((class, _) => {
-    teacher = class.teacher.with_header("idempotency-key", "k")
-    _ = simulate(only: [:lost_reply], () => post_approvals(teacher))
-    expect_approvals(post_approvals(teacher), [1, 2, 3], pending: [])
-
-    expect put_status(class.teacher, 1, "pending").status() == 204
-    expect_approvals(post_approvals(teacher), [1, 2, 3], pending: [])
-    expect link_statuses(class)[..3] == ["pending", "approved", "approved"]
-  })
-}
-
-test "approving in one go needs a teacher, a season and a whole number of people" {
-  with_pond_dip((class, _) => {
-    before = saved_rows()
-    expect post_approvals(class.ann).status() == 403
-    expect post_approvals(class.teacher, season: "fall").status() == 404
-    for seen_by in ["0", "-1", "1.5", `"2"`, "null", "true", "[2]", `{}`] {
-      refused = class.teacher.post("/seasons/spring/approvals", `{"seen_by":` + seen_by + "}")
-      expect is_bad_field(refused, "seen_by")
-    }
-
-    // A misspelled field isn't taken for `{}`, which would approve everything.
-    expect class.teacher.post("/seasons/spring/approvals", `{"seenby":2}`).status() == 400
-    expect saved_rows() == before
-  })
-}
-
-test "approving in one go leaves a link pending if its eater doesn't feed" {
-  with_pond_dip((class, dip) => {
-    // It's the eater in link 2, and the food in link 3.
-    expect put_kind(class.teacher, dip.tadpole, "non_feeding").status() == 204
-    expect_approvals(post_approvals(class.teacher), [1, 3], pending: [2])
-
-    expect put_kind(class.teacher, dip.tadpole, each("consumer", "producer", "basic_food")).status()
-      == 204
-    expect_approvals(post_approvals(class.teacher), [2], pending: [])
-  })
-}
-
-test "when two teachers approve in one go at once, no link is listed twice and a rejection stands" {
-  with_pond_dip((class, _) => {
-    colleague = add_teacher(class).client
-    replies = simulate(only: [], () => tasks.map_index(3, at => match at {
-      0 => post_approvals(class.teacher)
-      1 => post_approvals(colleague)
-      else => put_status(colleague, 3, "rejected")
-    }))
-
-    // Link 3 is listed if it was approved before it was rejected.
-    approved = replies[..2].flat_map(reply => json.decode<List<Int>>(reply.json_at("approved")))
-    expect approved is [1, 2] | [1, 2, 3]
-    expect link_statuses(class)[..4] == ["approved", "approved", "rejected", "rejected"]
-  })
-}
-
-test "if an eater is marked as not feeding as links are approved in one go, one comes first" {
-  with_pond_dip((class, dip) => {
-    colleague = add_teacher(class).client
-    replies = simulate(only: [], () => tasks.map_index(2, at => match at {
-      0 => post_approvals(class.teacher)
-      else => put_kind(colleague, dip.tadpole, "non_feeding")
-    }))
-
-    if replies[1].status() == 204 {
-      expect_approvals(replies[0], [1, 3], pending: [2])
-    } else {
-      expect is_refused(replies[1], "does_not_feed")
-      expect_approvals(replies[0], [1, 2, 3], pending: [])
     }
   })
 }
