@@ -8,6 +8,8 @@ import ./helpers {
 
 with scenarios
 
+// ## Text that someone typed
+
 // Sends `text` in each field that saves what someone typed, and returns the fields and the replies.
 fn send_in_each_field(class: Class, snail: Species, text: Str) -> List<(Text, Reply)> {
   stage = snail.stages[0]
@@ -44,6 +46,8 @@ test "any text is saved, or else refused by its field's name" (pieces: List<Piec
     }
   })
 }
+
+// ## Writes that have a query
 
 // Algae is stage 1 and Newt is stage 2. Their link is pending.
 fn with_one_meal_seen(scene: fn(Class)) {

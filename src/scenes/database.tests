@@ -11,6 +11,8 @@ import ./helpers {
 
 with scenarios
 
+// ## Upgrading an older database
+
 // test/any_spread.py times what depends on this, but only on a new database.
 test "an older database is planned for the most stages as soon as the server has started" {
   rows: Sql = `
@@ -69,6 +71,8 @@ test "a database from before life cycles reads as it did, with the span `now` an
     }
   })
 }
+
+// ## Rules about the saved data
 
 // Sends a statement straight to the database, as a faulty route might, and says what came of it.
 fn try_to_commit(statement: sql.Statement) -> Text {
@@ -139,6 +143,8 @@ test "the database refuses an approved link whose eater doesn't feed" {
     }
   })
 }
+
+// ## An outage
 
 test "while the database is down, calls are refused and nobody is signed out" {
   with_server(() => {

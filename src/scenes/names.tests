@@ -12,30 +12,12 @@ import ./helpers {
 
 with scenarios
 
-test "a name is used once, whatever its case" {
-  with_server(() => {
-    class = add_class()
-    (frog, newt) =
-      (add_species(class.ann, "Frog", ["tadpole", "adult"]), add_species(class.bo, "Newt"))
-    for refused in [
-      class.bo.post("/species", named(" FROG ")),
-      class.bo.post("/species", `{"name":"Toad","stages":["egg","Egg"]}`),
-      post_stage(class.bo, frog.id, "Tadpole"),
-      class.teacher.put("/species/{newt.id}/name", named("frog")),
-      class.teacher.put("/stages/{frog.stages[1]}/name", named("tadpole")),
-    ] {
-      expect is_refused(refused, "name_taken")
-    }
-
-    expect class.ann.get("/species").int_at("species.size") == 2
-    expect add_class("Year 6").ann.post("/species", named("Frog")).status() == 201
-  })
-}
-
 // Each is like "Frog: tadpole, adult".
 fn listed_names(class: Class) -> List<Text> {
   catalog_of(class).map(one => "{one.name}: {one.stages.map(stage => copy stage.name).join(", ")}")
 }
+
+// ## Correcting a name
 
 test "correcting a species' name corrects the stage that's named after it, but no experiment" {
   with_server(() => {
@@ -89,6 +71,28 @@ test "a species and its stage are renamed together or not at all" {
     expect listed_names(class) == ["Algae: Algae", "Leech: Leech"]
     expect rename_species(class, leech.id, "LEECH").status() == 204
     expect listed_names(class) == ["Algae: Algae", "LEECH: LEECH"]
+  })
+}
+
+// ## Twins
+
+test "a name is used once, whatever its case" {
+  with_server(() => {
+    class = add_class()
+    (frog, newt) =
+      (add_species(class.ann, "Frog", ["tadpole", "adult"]), add_species(class.bo, "Newt"))
+    for refused in [
+      class.bo.post("/species", named(" FROG ")),
+      class.bo.post("/species", `{"name":"Toad","stages":["egg","Egg"]}`),
+      post_stage(class.bo, frog.id, "Tadpole"),
+      class.teacher.put("/species/{newt.id}/name", named("frog")),
+      class.teacher.put("/stages/{frog.stages[1]}/name", named("tadpole")),
+    ] {
+      expect is_refused(refused, "name_taken")
+    }
+
+    expect class.ann.get("/species").int_at("species.size") == 2
+    expect add_class("Year 6").ann.post("/species", named("Frog")).status() == 201
   })
 }
 
@@ -171,6 +175,8 @@ test "when several people ask for twin names at once, only one gets theirs" {
   })
 }
 
+// ## Twins that are already stored
+
 // Starts on a database from before spacing and invisible characters were ignored, whose keys still
 // have them. Back then a name could also have a control character.
 fn with_stored_twins(scene: fn(Class)) {
@@ -249,6 +255,8 @@ test "Turkish twins that are already stored keep working, and block a new one" {
     expect rename_species(class, 2, "Sazan").status() == 204
   })
 }
+
+// ## Generated edits, against a model
 
 // The names in a row are twins of one another, and of no other row's.
 const spellings: List<List<Text>> = [

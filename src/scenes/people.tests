@@ -48,6 +48,8 @@ test "a new token ends the last one" {
   })
 }
 
+// ## Replacing a token while a request is under way
+
 // Replaces a teacher's token while the body of their request is still on its way.
 fn send_while_shut_out(teacher: Person, method: Str, path: Str, body: Str) -> Reply {
   (reply, _) = tasks.all(
