@@ -115,6 +115,21 @@ test "approving in one go needs a teacher, a season and a whole number of people
   })
 }
 
+test "a number of people may be written as 2.0, but not with an exponent or beyond 64 bits" {
+  with_server(() => {
+    (class, path) = (add_class(), "/seasons/spring/approvals")
+    (algae, snail) = (stage_of_new_species(class, "Algae"), stage_of_new_species(class, "Snail"))
+    expect see_eating(class.ann, snail, algae).status() == 201
+    for body in [`{"seen_by":1e0}`, `{"seen_by":9223372036854775808}`] {
+      expect is_bad_field(class.teacher.post(path, body), "seen_by")
+    }
+
+    expect_approvals(class.teacher.post(path, `{"seen_by":2.0}`), [], pending: [1])
+    expect see_eating(class.bo, snail, algae).status() == 201
+    expect_approvals(class.teacher.post(path, `{"seen_by":2.0}`), [1], pending: [])
+  })
+}
+
 test "approving in one go leaves a link pending if its eater doesn't feed" {
   with_pond_dip((class, dip) => {
     // It's the eater in link 2, and the food in link 3.

@@ -93,6 +93,15 @@ test "a valid write is refused if it has a query, but a read isn't" {
   })
 }
 
+test "a parameter with no name is refused with no field, and a query of just & has no parameter" {
+  with_server(() => {
+    class = add_class()
+    refused = class.ann.post("/species?=x", named("Newt"))
+    expect refused.status() == 400 and not refused.body.contains(`"field"`)
+    expect class.ann.post("/species?&", named("Newt")).status() == 201
+  })
+}
+
 table Parameter | sent: Str      | field: Str {
   setting       | "seen_by=2"    | "seen_by"
   empty         | "name="        | "name"

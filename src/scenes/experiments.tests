@@ -2,8 +2,8 @@
 import tasks
 import server/scenarios
 import ./helpers {
-  add_class, add_link, add_species, is_bad_field, names_at, post_experiment, saved_rows, see,
-  stage_of_new_species, stock_pond, waves_in, with_server,
+  add_class, add_link, add_species, is_bad_field, marks_in, names_at, post_experiment, saved_rows,
+  see, stage_of_new_species, stock_pond, stock_small_pond, waves_in, web_stages, with_server,
 }
 
 with scenarios
@@ -101,5 +101,31 @@ test "an experiment is kept as it was run, for its author and the teacher" {
 
     expect class.ann.delete(path).status() == 403 and class.teacher.delete(path).status() == 204
     expect class.ann.get(path).status() == 404
+  })
+}
+
+test "guessing a stage that was already unfed is wrong, and the experiment outlasts its whole web" {
+  with_server(() => {
+    class = add_class()
+    (algae, snail) = stock_small_pond(class)
+    leech = add_species(class.ann, "Leech")
+    expect see(class.ann, leech.stages[0]).status() == 201
+    ran = post_experiment(class.ann, algae.id, leech.stages)
+    expect waves_in(ran) == ["Snail"] and names_at(ran, "outcome.already_unfed") == "Leech"
+    expect marks_in(ran) == ["", "Leech", "Snail"]
+
+    for id in [1, 2] {
+      expect class.teacher.delete("/observations/{id}").status() == 204
+    }
+
+    for species in [algae, snail, leech] {
+      expect class.teacher.delete("/species/{species.id}").status() == 204
+    }
+
+    expect web_stages(class).is_empty()
+    expect class.ann.get("/experiments/{ran.int_at("id")}").body == ran.body
+    listed = class.ann.get("/experiments")
+    expect listed.text_at("items.0.species_name") == "Algae"
+    expect ["right", "wrong", "missed"].map(field => listed.int_at("items.0.{field}")) == [0, 1, 1]
   })
 }

@@ -1,15 +1,11 @@
 // Experiments that look further ahead, over generations.
 import server/scenarios { Reply }
 import ./helpers {
-  caused_waves, close_the_circle, delete_join, is_bad_field, names_at, post_experiment, post_stage,
-  put_join, put_kind, saved_rows, see, with_living_pond,
+  caused_waves, close_the_circle, delete_join, is_bad_field, marks_in, names_at, post_experiment,
+  post_stage, put_join, put_kind, saved_rows, see, with_living_pond,
 }
 
 with scenarios
-
-fn marks_in(reply: Reply) -> List<Text> {
-  ["right", "wrong", "missed"].map(list => names_at(reply, "outcome.prediction.{list}"))
-}
 
 test "losing midges starves the frogs now, and leaves no tadpoles later" {
   with_living_pond((class, pond) => {

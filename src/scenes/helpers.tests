@@ -175,6 +175,11 @@ pub fn caused_waves(reply: Reply) -> List<Text> {
   List.filled_by(waves.size, at => "{reply.text_at("outcome.waves.{at}.cause")}: {waves[at]}")
 }
 
+// The names in a prediction's three lists.
+pub fn marks_in(reply: Reply) -> List<Text> {
+  ["right", "wrong", "missed"].map(list => names_at(reply, "outcome.prediction.{list}"))
+}
+
 // ## Reading a class's work
 
 pub data ListedStage is Json {

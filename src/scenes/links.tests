@@ -2,8 +2,8 @@
 import tasks
 import server/scenarios
 import ./helpers {
-  add_class, add_link, add_species, is_refused, put_status, see_eating, stage_of_new_species,
-  with_server,
+  add_class, add_link, add_species, is_refused, listed_links, put_status, see_eating,
+  stage_of_new_species, with_server,
 }
 
 with scenarios
@@ -40,6 +40,21 @@ test "a link goes with its last observation, and an observed stage can't be dele
     }
 
     expect class.teacher.delete("/species/{algae.id}").status() == 204
+  })
+}
+
+test "a rejection goes with its link's last observation" {
+  with_server(() => {
+    class = add_class()
+    (algae, snail) = (stage_of_new_species(class, "Algae"), stage_of_new_species(class, "Snail"))
+    seen = see_eating(class.ann, algae, snail).int_at("id")
+    expect put_status(class.teacher, 1, "rejected").status() == 204
+    expect class.teacher.delete("/observations/{seen}").status() == 204
+    expect listed_links(class).is_empty()
+
+    expect see_eating(class.ann, algae, snail).status() == 201
+    expect class.ann.get("/links").json_at("items")
+      == `[{"id":2,"season":"spring","eater":1,"food":2,"status":"pending","observations":1}]`
   })
 }
 

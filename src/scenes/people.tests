@@ -2,8 +2,8 @@
 import tasks
 import server/scenarios { Reply, anonymous, wait }
 import ./helpers {
-  Person, add_class, add_teacher, admin, after, class_routes, named, see, stage_of_new_species,
-  with_observations_held_up, with_server, with_token,
+  Person, add_class, add_teacher, admin, after, class_routes, is_refused, named, see,
+  stage_of_new_species, with_observations_held_up, with_server, with_token,
 }
 
 with scenarios
@@ -45,6 +45,27 @@ test "a new token ends the last one" {
     expect class.teacher.post("/pupils/{colleague.id}/token", "").status() == 404
     expect admin().post("/teachers/{colleague.id}/token", "").status() == 201
     expect colleague.client.get("/people").status() == 401
+  })
+}
+
+test "a repeat doesn't add a pupil twice or show their token, but it does replace a token again" {
+  with_server(() => {
+    class = add_class()
+    adding = class.teacher.with_header("idempotency-key", "add")
+    (added, repeated) = (adding.post("/pupils", named("Cy")), adding.post("/pupils", named("Cy")))
+    (id, first_token) = (added.int_at("id"), added.text_at("token"))
+    expect added.status() == 201
+    expect is_refused(repeated, "already_done") and not repeated.contains(first_token)
+    expect with_token("Cy", first_token).get("/people").body.count(`"Cy"`) == 1
+
+    replacing = class.teacher.with_header("idempotency-key", "replace")
+    tokens = [first_token] + List.filled_by(2, _ => {
+      replaced = replacing.post("/pupils/{id}/token", "")
+      expect replaced.status() == 201
+      replaced.text_at("token")
+    })
+
+    expect tokens.map(token => with_token("Cy", token).get("/people").status()) == [401, 401, 200]
   })
 }
 

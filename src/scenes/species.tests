@@ -2,7 +2,9 @@
 import json
 import tasks
 import server/scenarios
-import ./helpers { add_class, add_species, named, post_stage, put_kind, with_server }
+import ./helpers {
+  Class, add_class, add_species, is_refused, named, post_species, post_stage, put_kind, with_server,
+}
 
 with scenarios
 
@@ -44,12 +46,19 @@ test "only a teacher marks a basic food, renames or deletes" {
   })
 }
 
+// Adds Mayfly, with the stages "instar 1" to "instar 499", and returns its id.
+fn fill_all_but_one_place(class: Class) -> Int {
+  stages = List.filled_by(499, at => "instar {at + 1}")
+  added =
+    class.ann.post("/species", json.object().put("name", "Mayfly").put("stages", stages).finish())
+  expect added.status() == 201
+  added.int_at("id")
+}
+
 test "when two pupils want the last place for a stage, only one gets it" {
   with_server(() => {
     class = add_class()
-    stages = List.filled_by(499, at => "instar {at}")
-    many = json.object().put("name", "Mayfly").put("stages", stages).finish()
-    expect class.ann.post("/species", many).status() == 201
+    _ = fill_all_but_one_place(class)
     expect class.ann.post("/species", `{"name":"Frog","stages":["a","b"]}`).text_at("code")
       == "quota"
 
@@ -57,5 +66,20 @@ test "when two pupils want the last place for a stage, only one gets it" {
     statuses = tasks.map_index(2, at => pupils[at].post("/species", named("Snail {at}")).status())
     expect statuses.sorted() == [201, 409]
     expect class.ann.get("/species").int_at("species.size") == 2
+  })
+}
+
+test "a species' name is checked before the quota on stages, and a stage's name after it" {
+  with_server(() => {
+    class = add_class()
+    mayfly = fill_all_but_one_place(class)
+    expect is_refused(post_species(class.ann, "Toad", ["egg", "EGG"]), "quota")
+    expect is_refused(post_stage(class.ann, mayfly, "INSTAR 1"), "name_taken")
+
+    expect post_species(class.ann, "Toad").status() == 201
+    expect is_refused(post_species(class.ann, "TOAD"), "name_taken")
+    for name in ["INSTAR 1", "adult"] {
+      expect is_refused(post_stage(class.ann, mayfly, name), "quota")
+    }
   })
 }

@@ -2,7 +2,7 @@
 import server/scenarios
 import ./helpers {
   Class, add_class, add_link, add_species, names_at, put_kind, put_status, see, see_eating,
-  stage_of_new_species, stock_pond, with_server,
+  spring_chains, stage_of_new_species, stock_pond, with_server,
 }
 
 with scenarios
@@ -71,5 +71,23 @@ test "a season's chains are listed a page at a time" {
     // This is the link from snails to algae.
     expect put_status(class.teacher, 2, "rejected").status() == 204
     expect class.ann.get(next_page).text_at("code") == "web_changed"
+  })
+}
+
+test "later pages miss a chain that's added before their place, until the list is started again" {
+  with_server(() => {
+    class = add_class()
+    (algae, flea) =
+      (stage_of_new_species(class, "Algae"), stage_of_new_species(class, "Water flea"))
+    expect put_kind(class.teacher, algae, "producer").status() == 204
+    for name in ["Snail", "Tadpole"] { add_link(class, stage_of_new_species(class, name), algae) }
+    first = class.ann.get("/seasons/spring/chains?limit=1")
+    expect first.int_at("items.size") == 1 and names_at(first, "items.0") == "Algae, Snail"
+
+    add_link(class, flea, algae)
+    rest = class.ann.get("/seasons/spring/chains?after={first.text_at("next")}")
+    expect rest.int_at("items.size") == 1 and names_at(rest, "items.0") == "Algae, Tadpole"
+    expect not rest.contains(`"next"`)
+    expect spring_chains(class) == ["Algae, Water flea", "Algae, Snail", "Algae, Tadpole"]
   })
 }
