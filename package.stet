@@ -13,10 +13,12 @@ limits src/main.stet
   only src/catalog may use src/access.addable_species, src/access.editable_species
   only src/catalog may use src/access.addable_stages, src/access.editable_stages
   only src/observations may use src/access.own_observations, src/access.deletable_observations
-  only src/observations may use src/access.pending_links, src/access.editable_links
+  only src/links may use src/access.pending_links
+  only src/links, src/approvals may use src/access.editable_links
 
   // Nor can it have them write for it.
-  only src/main may use src/catalog.stet, src/observations.stet
+  only src/main may use src/catalog.stet, src/observations.stet, src/approvals.stet
+  only src/main, src/observations may use src/links.stet
 
   // Names are compared in one way, by names.key.
   only src/names may use unicode.name_key

@@ -10,13 +10,15 @@ import server/config
 import server/db { Db }
 import server/http
 import ./access { Bearer }
+import ./approvals
+import ./catalog
 import ./classes
 import ./database
 import ./experiments
-import ./tracing
+import ./links
 import ./observations
-import ./catalog
 import ./people
+import ./tracing
 import ./turns
 
 fn add_routes(edit router: http.Router<Bearer>) {
@@ -24,6 +26,8 @@ fn add_routes(edit router: http.Router<Bearer>) {
   people.add_routes(edit router)
   catalog.add_routes(edit router)
   observations.add_routes(edit router)
+  links.add_routes(edit router)
+  approvals.add_routes(edit router)
   tracing.add_routes(edit router)
   experiments.add_routes(edit router)
   router.health("/healthz", () => true)
