@@ -5,6 +5,7 @@ import server/db { Tx }
 import server/http
 import server/verbs { Verbs }
 import ./access { Bearer, Teacher }
+import ./links { Meal }
 import ./seasons { Season }
 
 pub fn add_routes(edit router: http.Router<Bearer>) {
@@ -16,33 +17,36 @@ type Headcount = Int where it >= 1
 data Threshold is Json { seen_by: Headcount = 1 }
 data Approvals is Json { approved: List<Int>, pending: List<Int> }
 
-data Meal is Row { eater: Int, food: Int }
 data PendingLink is Row { id: Int, meal: Meal }
 
 // Each table is read by itself, under the class's lock. If a class or a season is too new for
 // Postgres to have statistics on it, a join can go through all of its observations for each link.
 fn approve_season(teacher: Teacher, edit tx: Tx, season: Season, wanted: Threshold) -> Approvals {
   pending = access.editable_links(teacher).where("season = {season} and status = 'pending'")
-  links =
-    tx.all<PendingLink>("select id, eater_id as eater, food_id as food from {pending} order by id")
+  links = tx.all<PendingLink>("select id, eater_id, food_id from {pending} order by id")
   seen_enough = tx.all<Meal>("""
-    select stage_id as eater, food_id as food from {access.observations(teacher.member)}
+    select stage_id as eater_id, food_id from {access.observations(teacher.member)}
     where season = {season} and food_id is not null
     group by stage_id, food_id having count(distinct observer_id) >= {wanted.seen_by}
     """)
   non_feeding =
     tx.all<Int>("select id from {access.stages(teacher.member)} where kind = 'non_feeding'")
 
-  approvals = sort_out(links, Set.of(seen_enough), Set.of(non_feeding))
+  approvals = choose_links_to_approve(links, Set.of(seen_enough), Set.of(non_feeding))
   tx.execute("update {pending} set status = 'approved' where id = any({approvals.approved})")
   approvals
 }
 
-// A link whose eater doesn't feed can't be approved, so it's left for the teacher to look at.
-fn sort_out(links: [PendingLink], seen_enough: Set<Meal>, non_feeding: Set<Int>) -> Approvals {
+// A link is approved if enough people saw it and its eater feeds. The rest stay pending, for the
+// teacher to look at.
+fn choose_links_to_approve(
+  links: [PendingLink],
+  seen_enough: Set<Meal>,
+  non_feeding: Set<Int>,
+) -> Approvals {
   claim every id: Int {
     result.approved.has(id) == links.any(link => {
-      link.id == id and seen_enough.has(link.meal) and not non_feeding.has(link.meal.eater)
+      link.id == id and seen_enough.has(link.meal) and not non_feeding.has(link.meal.eater_id)
     })
   }
 
@@ -54,7 +58,7 @@ fn sort_out(links: [PendingLink], seen_enough: Set<Meal>, non_feeding: Set<Int>)
 
   var approved = List<Int>(), pending = List<Int>()
   for link in links {
-    if seen_enough.has(link.meal) and not non_feeding.has(link.meal.eater) {
+    if seen_enough.has(link.meal) and not non_feeding.has(link.meal.eater_id) {
       approved.push(link.id)
     } else {
       pending.push(link.id)

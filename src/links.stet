@@ -16,6 +16,9 @@ pub fn add_routes(edit router: http.Router<Bearer>) {
   router.change("PUT /links/:id/status", review_link)
 }
 
+// Who eats whom, as two stages' ids.
+pub data Meal is Row { eater_id: Int, food_id: Int }
+
 type Status = pending | approved | rejected
 Status is Json
 Status is Row

@@ -6,6 +6,7 @@ import ./access { Member }
 import ./catalog { Kind }
 import ./food_web { Web }
 import ./life_cycles { Joins }
+import ./links { Meal }
 import ./seasons { Season }
 
 // A life stage, as a reply names it.
@@ -23,14 +24,13 @@ pub fn are_in_order(residents: [Resident]) -> Bool {
   }
 }
 
-data Link is Row { eater_id: Int, food_id: Int }
 data Listed is Row { id: Int, kind: Kind, grows_from: Int? }
 
 // A stage is in the pond if it was observed in that season, or an approved link has it as food.
 // Every link's eater was observed, by the database's rule link_was_observed.
 pub fn load(member: Member, edit tx: Tx, season: Season) -> Pond {
   approved = access.links(member).where("season = {season} and status = 'approved'")
-  links = tx.all<Link>("select eater_id, food_id from {approved} order by food_id")
+  links = tx.all<Meal>("select eater_id, food_id from {approved} order by food_id")
   residents = tx.all<Resident>("""
     select stage.id, species.name as species_name, stage.name, stage.species_id, stage.kind
     from {access.stages(member)} join {access.species(member)} on species.id = stage.species_id
@@ -50,7 +50,7 @@ pub fn load(member: Member, edit tx: Tx, season: Season) -> Pond {
 
 fn pond_of(
   take residents: List<Resident>,
-  links: [Link],
+  links: [Meal],
   take joins: Joins,
   feeding: Set<Int>,
 ) -> Pond {
@@ -65,7 +65,7 @@ fn pond_of(
   claim every at, eater in residents {
     every food_at, food in residents {
       is_in_web = result.web.stages[at].foods.has(food_at)
-      is_link = links.has(Link { eater_id: eater.label.id, food_id: food.label.id })
+      is_link = links.has(Meal { eater_id: eater.label.id, food_id: food.label.id })
       if eater.kind is :non_feeding {
         not is_link and is_in_web == joins.is_first_back(eater.label.id, feeding, food.label.id)
       } else {
@@ -89,7 +89,7 @@ fn pond_of(
     invariant every at, eater in residents {
       every food_at, food in residents {
         stages[at].foods.has(food_at)
-          == links[..done].has(Link { eater_id: eater.label.id, food_id: food.label.id })
+          == links[..done].has(Meal { eater_id: eater.label.id, food_id: food.label.id })
       }
     }
 
