@@ -18,7 +18,7 @@ limits src/main.stet
 
   // Nor can it have them write for it.
   only src/main may use src/catalog.stet, src/observations.stet, src/approvals.stet
-  only src/main, src/observations may use src/links.stet
+  only src/main, src/observations, src/approvals may use src/links.stet
 
   // Names are compared in one way, by names.key.
   only src/names may use unicode.name_key

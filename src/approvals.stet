@@ -5,7 +5,7 @@ import server/db { Tx }
 import server/http
 import server/verbs { Verbs }
 import ./access { Bearer, Teacher }
-import ./links { Meal }
+import ./links { Meal, non_feeding_stages }
 import ./seasons { Season }
 
 pub fn add_routes(edit router: http.Router<Bearer>) {
@@ -16,7 +16,6 @@ type Headcount = Int where it >= 1
 
 data Threshold is Json { seen_by: Headcount = 1 }
 data Approvals is Json { approved: List<Int>, pending: List<Int> }
-
 data PendingLink is Row { id: Int, meal: Meal }
 
 // Each table is read by itself, under the class's lock. If a class or a season is too new for
@@ -29,8 +28,7 @@ fn approve_season(teacher: Teacher, edit tx: Tx, season: Season, wanted: Thresho
     where season = {season} and food_id is not null
     group by stage_id, food_id having count(distinct observer_id) >= {wanted.seen_by}
     """)
-  non_feeding =
-    tx.all<Int>("select id from {access.stages(teacher.member)} where kind = 'non_feeding'")
+  non_feeding = tx.all<Int>("select id from {non_feeding_stages(teacher.member)}")
 
   approvals = choose_links_to_approve(links, Set.of(seen_enough), Set.of(non_feeding))
   tx.execute("update {pending} set status = 'approved' where id = any({approvals.approved})")

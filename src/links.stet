@@ -7,7 +7,7 @@ import server/db { Page, Tx }
 import server/http
 import server/owned
 import server/verbs { Verbs }
-import ./access { Bearer, Member, Teacher }
+import ./access { Bearer, Member, Stages, Teacher }
 import ./quotas { Quota }
 import ./seasons { Season }
 
@@ -79,16 +79,21 @@ fn list_links(
   tx.page<Link>(rows, "id", paging.page())
 }
 
+// A link can't be approved, by itself or in one go, if its eater is one of these.
+pub fn non_feeding_stages(member: Member) -> sql.Rows<Stages> {
+  access.stages(member).where("kind = 'non_feeding'")
+}
+
 data Review is Json { status: Status }
 
 fn review_link(teacher: Teacher, edit tx: Tx, id: Int, review: Review) {
   links = access.editable_links(teacher)
   if review.status is :approved {
-    non_feeding_eater = tx.one<Int>("""
-      select stage.id from {links} join {access.stages(teacher.member)} on stage.id = link.eater_id
-      where link.id = {id} and stage.kind = 'non_feeding'
-      """)
-    if non_feeding_eater is not none {
+    non_feeding = non_feeding_stages(teacher.member)
+    barred = tx.one<Int>(
+      "select id from {links} where id = {id} and eater_id in (select id from {non_feeding})"
+    )
+    if barred is not none {
       fail error.conflict("its eater is a stage that doesn't feed", code: "does_not_feed")
     }
   }
