@@ -60,7 +60,7 @@ data NewSpecies is Json { name: Name, stages: List<Name> = [] }
 
 // A species that lists no stages gets one, which has its own name.
 fn add_species(member: Member, edit tx: Tx, new: NewSpecies) -> Created<Species> {
-  check_name(edit tx, new.name, "select name from {access.species(member)}")
+  refuse_twins([new.name], tx.all<Text>("select name from {access.species(member)}"))
   added = row.required(tx.execute_one<SpeciesRow>("""
     insert into {access.addable_species(member)} (name, name_key)
     values ({new.name}, {names.key(new.name)}) returning id, name
@@ -68,6 +68,7 @@ fn add_species(member: Member, edit tx: Tx, new: NewSpecies) -> Created<Species>
 
   stage_names: List<Name> = if new.stages.is_empty() { [new.name] } else { new.stages }
   check_room(member, edit tx, stage_names.size)
+  refuse_twins(stage_names, listed: [])
   stages = stage_names.map(name => insert_stage(member, edit tx, added.id.value, name))
   Created(Species { id: added.id, name: added.name, stages })
 }
@@ -77,7 +78,8 @@ data Naming is Json { name: Name }
 fn add_stage(member: Member, edit tx: Tx, id: Int, new: Naming) -> Created<Stage> {
   _ = error.found(tx.one<Int>("select id from {access.species(member)} where id = {id}"))
   check_room(member, edit tx, 1)
-  check_name(edit tx, new.name, "select name from {access.stages(member)} where species_id = {id}")
+  listed = tx.all<Text>("select name from {access.stages(member)} where species_id = {id}")
+  refuse_twins([new.name], listed)
   Created(insert_stage(member, edit tx, id, new.name))
 }
 
@@ -85,24 +87,25 @@ fn check_room(member: Member, edit tx: Tx, new_stages: Int) {
   Quota.stages.check(edit tx, "select count(*) from {access.stages(member)}", new_stages)
 }
 
-// The unique key refuses twins among a new species' stages.
 fn insert_stage(member: Member, edit tx: Tx, species: Int, name: Str) -> Stage {
-  tx.execute_one<Stage>("""
+  row.required(tx.execute_one<Stage>("""
     insert into {access.addable_stages(member)} (species_id, name, name_key, kind)
-    values ({species}, {name}, {names.key(name)}, 'consumer')
-    on conflict (class_id, species_id, name_key) do nothing returning {stage_columns}
-    """)
-    else fail name_taken()
+    values ({species}, {name}, {names.key(name)}, 'consumer') returning {stage_columns}
+    """))
 }
 
-// Fails if `name` is the twin of one of `others`. It goes by their names, since an old row's
-// name_key may be from an earlier rule. The caller has to hold the class's lock.
-fn check_name(edit tx: Tx, name: Str, others: sql.Statement<Text>) {
-  key = names.key(name)
-  if tx.all<Text>(others).any(other => names.key(other) == key) { fail name_taken() }
+// The rule on twins, which every new name goes through. It fails if one of `new` is the twin of
+// another, or of one of `listed`. The caller has to hold the class's lock.
+//
+// It goes by the names, and never by the stored name_key, since an old row's key may be from an
+// earlier rule. That column is only written for the database's unique keys, which are a backstop
+// in case some code skips this check.
+fn refuse_twins(new: [Name], listed: [Text]) {
+  keys = Set.of(new.map(name => names.key(name)))
+  if keys.size < new.size or listed.any(name => keys.has(names.key(name))) {
+    fail error.conflict("that name is taken", code: "name_taken")
+  }
 }
-
-fn name_taken() -> error.Error { error.conflict("that name is taken", code: "name_taken") }
 
 // If its only stage is named after it, that's renamed too.
 fn rename_species(teacher: Teacher, edit tx: Tx, id: Int, new: Naming) {
@@ -110,7 +113,7 @@ fn rename_species(teacher: Teacher, edit tx: Tx, id: Int, new: Naming) {
   old_name = error.found(tx.one<Text>("select name from {species} where id = {id}"))
   if new.name == old_name { return }  // A stored twin may keep its name.
 
-  check_name(edit tx, new.name, "select name from {species} where id <> {id}")
+  refuse_twins([new.name], tx.all<Text>("select name from {species} where id <> {id}"))
   tx.must_change(
     "update {species} set name = {new.name}, name_key = {names.key(new.name)} where id = {id}"
   )
@@ -125,11 +128,9 @@ fn rename_stage(teacher: Teacher, edit tx: Tx, id: Int, new: Naming) {
   stage = error.found(tx.one<Stage>("select {stage_columns} from {stages} where id = {id}"))
   if new.name == stage.name { return }  // A stored twin may keep its name.
 
-  check_name(
-    edit tx,
-    new.name,
-    "select name from {stages} where species_id = {stage.species} and id <> {id}",
-  )
+  listed =
+    tx.all<Text>("select name from {stages} where species_id = {stage.species} and id <> {id}")
+  refuse_twins([new.name], listed)
   tx.must_change(
     "update {stages} set name = {new.name}, name_key = {names.key(new.name)} where id = {id}"
   )

@@ -123,6 +123,22 @@ test "the database refuses a species with no stage, and a change to an experimen
   })
 }
 
+test "the database refuses a name_key twice among a class's species, or among a species' stages" {
+  with_server(() => {
+    class = add_class()
+    for name in ["Frog", "Toad"] { _ = add_species(class.ann, name, ["spawn", "adult"]) }
+    for key in ["frog", "newt"] {
+      answer = try_to_commit("update species set name_key = {key} where name = 'Toad'")
+      expect (answer == "saved") == (key == "newt")
+    }
+
+    for key in ["spawn", "tadpole"] {
+      answer = try_to_commit("update stage set name_key = {key} where name = 'adult'")
+      expect (answer == "saved") == (key == "tadpole")
+    }
+  })
+}
+
 test "the database refuses a join to anything but another stage of the species" {
   with_living_pond((_, pond) => {
     for earlier in [pond.tadpole, pond.larva, 99, pond.adult_frog] {
