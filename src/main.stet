@@ -18,6 +18,7 @@ import ./experiments
 import ./links
 import ./observations
 import ./people
+import ./request_order { RequestOrder }
 import ./tracing
 import ./turns
 
@@ -67,7 +68,7 @@ fn main() {
         request => access.sign_in(request, admin_token),
         http.json_errors,
         add_routes,
-        order: turns.ByClass { max_body: http_config.max_body },
+        order: RequestOrder { max_body: http_config.max_body },
       )
     }
   })

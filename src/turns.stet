@@ -3,37 +3,24 @@
 import error
 import server/http
 import server/slots
-import ./access { Bearer }
-import ./queries
-
-pub data ByClass { max_body: Size }
-
-pub ByClass is http.Order<Bearer> {
-  fn answer(
-    self,
-    edit arrived: http.Arrived<Bearer>,
-    steps: http.OrderSteps<Bearer>,
-  ) -> http.Response {
-    arrived.require_path()
-    route = arrived.require_route()
-    if route.writes { queries.require_none(edit arrived) }
-    some(:person(bearer)) = arrived.caller() else return arrived.run(steps, route)
-
-    // This comes first, so that a slow sender doesn't use up a turn.
-    arrived.read_body(steps, @max_body)
-
-    // No one person can fill the class's queue. Teachers don't wait behind their pupils.
-    deadline = Clock.monotonic() + longest_wait
-    in_turn("person {bearer.id}", deadline, () => {
-      in_turn("class {bearer.class_id} {bearer.role}", deadline, () => arrived.run(steps, route))
-    })
-  }
-}
+import ./access { TokenOwner }
 
 const most_at_once = 4
 pub const longest_wait = 30s
 
-fn in_turn(
+// Fails with 503 if the caller's turn hasn't come within `longest_wait`.
+pub fn run_in_turn(
+  caller: TokenOwner,
+  run: fn() -> http.Response fails error.Error,
+) -> http.Response {
+  // No one person can fill the class's queue. Teachers don't wait behind their pupils.
+  deadline = Clock.monotonic() + longest_wait
+  in_queue("person {caller.id}", deadline, () => {
+    in_queue("class {caller.class_id} {caller.role}", deadline, run)
+  })
+}
+
+fn in_queue(
   queue: Str,
   deadline: MonotonicTime,
   run: fn() -> http.Response fails error.Error,
