@@ -150,8 +150,8 @@ fn already_unfed(web: Web, removed: [Int]) -> List<Int> {
   }
 
   var unfed = List<Int>()
-  for stage, chain in web.trace([]) {
-    if chain is none and not removed.has(stage) { unfed.push(stage) }
+  for stage, is_fed in web.all_fed([]) {
+    if not is_fed and not removed.has(stage) { unfed.push(stage) }
   }
 
   unfed
