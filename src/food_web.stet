@@ -243,8 +243,13 @@ pub proof fn Web.was_fed_before(self, stage: Int, removed: [Int]) {
   claim @is_fed(stage, []) and not removed.has(stage)
 }
 
+// A list in the running program has room for this many items, but one in a proof has no limit.
+const max_list_size = 1 << 48
+
+// A chain shows that its last stage is fed. `is_fed` only speaks of lists that the program could
+// hold, so the chain has to fit in one. That puts no limit of ours on a web.
 pub proof fn Web.by_chain(self, chain: List<Int>, stage: Int, removed: [Int]) {
-  require @is_chain(chain, removed), chain[chain.size - 1] == stage, chain.size <= 1 << 48
+  require @is_chain(chain, removed), chain[chain.size - 1] == stage, chain.size <= max_list_size
   claim @is_fed(stage, removed)
 }
 
