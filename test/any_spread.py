@@ -2,8 +2,8 @@
 """Times lessons with drawn spreads of observations, whatever Postgres knows of its tables."""
 import random
 
-from lessons import OBSERVATIONS_EACH, PUPILS, STAGES, FullClass, within
-from served import post, psql, run
+from lessons import OBSERVATIONS_EACH, PUPILS, STAGES, FullClass
+from served import call, each_call_within, post, psql, run
 
 SEASONS = ["spring", "summer", "autumn", "winter"]
 TABLES = ["observation", "link", "stage", "species"]
@@ -40,7 +40,8 @@ def try_sightings(draw, stage_count):
         psql(upkeep)
         full.hold_lesson(len(webs["spring"]))
         for season, expected in webs.items():
-            web = within(3, full.teacher, "GET", f"/seasons/{season}/web")["stages"]
+            with each_call_within(3):
+                web = call(full.teacher, "GET", f"/seasons/{season}/web")["stages"]
             assert [stage["id"] for stage in web] == sorted(expected)
 
 
@@ -57,7 +58,8 @@ def try_one_meal():
     for other in full.stages[2:101]:
         post(full.teacher, "/observations", {"season": "spring", "stage": other, "eating": food})
 
-    links = within(1, full.teacher, "GET", "/links")["items"]
+    with each_call_within(1):
+        links = call(full.teacher, "GET", "/links")["items"]
     assert [link["observations"] for link in links] == [PUPILS * OBSERVATIONS_EACH + 1] + [1] * 99
     full.hold_lesson(web_size=101)
 

@@ -1,19 +1,10 @@
 """Sets up a class with the most pupils and stages, and times its lesson."""
-import time
 from concurrent.futures import ThreadPoolExecutor
 
-from served import ADMIN, call, post
+from served import ADMIN, call, each_call_within, post
 
 STAGES, PUPILS, OBSERVATIONS_EACH = 500, 200, 2_000
 PUPILS_AT_ONCE = 30
-
-
-def within(seconds, *request):
-    began = time.monotonic()
-    reply = call(*request)
-    took = time.monotonic() - began
-    assert took < seconds, (request[1:3], round(took, 1))
-    return reply
 
 
 class FullClass:
@@ -33,21 +24,22 @@ class FullClass:
         call(teacher, "POST", "/seasons/spring/approvals", {})
 
     def hold_lesson(self, web_size):
-        # Postgres may plan a statement anew once a connection has run it five times.
-        for _ in range(10):
-            web = within(3, self.teacher, "GET", "/seasons/spring/web")["stages"]
-            assert [stage["is_fed"] for stage in web] == [True] * 2 + [False] * (web_size - 2)
-            assert len(within(3, self.teacher, "GET", "/seasons/spring/chains")["items"]) == 1
-
         food, eater = self.stages[:2]
         experiment = {"season": "spring", "species": self.species[0]["id"], "prediction": [eater]}
-        sighting = {"season": "spring", "stage": food}
-        with ThreadPoolExecutor(PUPILS_AT_ONCE) as pool:
-            outcomes = pool.map(
-                lambda pupil: within(10, pupil, "POST", "/experiments", experiment, 201)["outcome"],
-                self.pupils[:PUPILS_AT_ONCE],
-            )
-            within(3, self.teacher, "POST", "/observations", sighting, 201)
+
+        def try_experiment(pupil):
+            with each_call_within(10):
+                return post(pupil, "/experiments", experiment)["outcome"]
+
+        with each_call_within(3), ThreadPoolExecutor(PUPILS_AT_ONCE) as pool:
+            # Postgres may plan a statement anew once a connection has run it five times.
+            for _ in range(10):
+                web = call(self.teacher, "GET", "/seasons/spring/web")["stages"]
+                assert [stage["is_fed"] for stage in web] == [True] * 2 + [False] * (web_size - 2)
+                assert len(call(self.teacher, "GET", "/seasons/spring/chains")["items"]) == 1
+
+            outcomes = pool.map(try_experiment, self.pupils[:PUPILS_AT_ONCE])
+            post(self.teacher, "/observations", {"season": "spring", "stage": food})
             for outcome in outcomes:
                 assert len(outcome["waves"]) == 1 and len(outcome["already_unfed"]) == web_size - 2
                 assert [stage["id"] for stage in outcome["prediction"]["right"]] == [eater]

@@ -1,9 +1,6 @@
 #!/usr/bin/env python3
 """Gives one species all the stages that fit, and sees that looking further ahead is quick."""
-import os
-import subprocess
-
-from served import ADMIN, call, post, run, slowest
+from served import ADMIN, call, each_call_within, post, psql, run
 
 STAGES, LINKS = 498, 10_000
 MOST_SECONDS = 2
@@ -32,15 +29,13 @@ class Pond:
 
     def approve(self, links):
         """Each is an eater and its food. largest.py sends as many by requests, which is slower."""
-        statement = f"""
+        psql(f"""
             with added as (
               insert into link (class_id, season, eater_id, food_id, status)
               select {self.id}, 'spring', *, 'approved' from (values {str(links)[1:-1]}) pairs
               returning *)
             insert into observation (class_id, observer_id, season, stage_id, food_id, note)
-            select class_id, {self.teacher_id}, season, eater_id, food_id, '' from added"""
-        psql = ["psql", "-Xq", "-v", "ON_ERROR_STOP=1", os.environ["DATABASE_URL"]]
-        subprocess.run(psql, input=statement, text=True, check=True)
+            select class_id, {self.teacher_id}, season, eater_id, food_id, '' from added""")
 
     def expect_each_stage_lost(self, causes):
         body = {"season": "spring", "species": self.algae_species, "prediction": self.stages}
@@ -95,9 +90,8 @@ def live_on_the_first():
 
 def try_each():
     for scene in [lose_grazers, lose_longest_chain, lose_by_turns, live_on_the_first]:
-        scene()
-        slow = {route: round(took, 1) for route, took in slowest.items() if took > MOST_SECONDS}
-        assert not slow, (scene.__name__, slow)
+        with each_call_within(MOST_SECONDS):
+            scene()
 
 
 run(try_each)

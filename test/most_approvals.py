@@ -1,6 +1,6 @@
 #!/usr/bin/env python3
 """Approves in one go all the links that a class may have, whatever Postgres knows of its tables."""
-from served import ADMIN, all_items, call, post, psql, run, slowest
+from served import ADMIN, all_items, call, each_call_within, post, psql, run
 
 STAGES, LINKS, OBSERVATIONS_EACH = 500, 10_000, 2_000
 MOST_SECONDS = 10
@@ -26,10 +26,10 @@ def fill_and_approve(season):
 
     ids = [link["id"] for link in all_items(teacher, "/links")]
     path = f"/seasons/{season}/approvals"
-    assert call(teacher, "POST", path, {"seen_by": 2}) == {"approved": [], "pending": ids}
-    assert call(teacher, "POST", path, {}) == {"approved": ids, "pending": []}
+    with each_call_within(MOST_SECONDS):
+        assert call(teacher, "POST", path, {"seen_by": 2}) == {"approved": [], "pending": ids}
+        assert call(teacher, "POST", path, {}) == {"approved": ids, "pending": []}
     assert [link["status"] for link in all_items(teacher, "/links")] == ["approved"] * LINKS
-    assert slowest[f"POST {path}"] < MOST_SECONDS, slowest
 
 
 def try_both():

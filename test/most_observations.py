@@ -1,9 +1,6 @@
 #!/usr/bin/env python3
 """Gives a class all the observations that its pupils may make, and sees that calls stay quick."""
-import os
-import subprocess
-
-from served import ADMIN, call, expect_quota, post, run, slowest
+from served import ADMIN, call, each_call_within, expect_quota, post, psql, run
 
 STAGES, PUPILS, OBSERVATIONS_EACH = 500, 200, 2_000
 MOST_SECONDS = 3  # The slowest call takes about 0.1 s, which leaves room for a busy machine.
@@ -11,14 +8,14 @@ MOST_SECONDS = 3  # The slowest call takes about 0.1 s, which leaves room for a 
 
 def use_up_observations():
     """Adds summer sightings of one stage after another. As requests, they would take minutes."""
-    statement = f"""
+    psql(f"""
         insert into observation (class_id, observer_id, season, stage_id, note)
         select class_id, id, 'summer', ntile({STAGES}) over (order by id), ''
         from person, generate_series(1, {OBSERVATIONS_EACH}) where role = 'pupil';
-        analyze observation, link, stage, species"""
-    subprocess.run(["psql", "-Xq", "-c", statement, os.environ["DATABASE_URL"]], check=True)
+        analyze observation, link, stage, species""")
 
 
+@each_call_within(MOST_SECONDS)
 def fill_and_call():
     # The database is empty, so each table's ids count from 1.
     post(ADMIN, "/classes", {"name": "Year 5"})
@@ -47,9 +44,6 @@ def fill_and_call():
     assert [stage["id"] for stage in ran["outcome"]["prediction"]["missed"]] == [STAGES]
     call(teacher, "DELETE", f"/observations/{seen['id']}", status=204)
     call(teacher, "DELETE", f"/species/{STAGES}", status=409)
-
-    slow = {route: round(took, 1) for route, took in slowest.items() if took > MOST_SECONDS}
-    assert not slow, slow
 
 
 run(fill_and_call)

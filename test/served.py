@@ -1,25 +1,39 @@
 """Starts the built server and calls it, for the scripts in this folder."""
 import http.client
 import json
+import math
 import os
 import secrets
 import subprocess
 import threading
 import time
+from contextlib import contextmanager
 
 ADMIN = secrets.token_hex(16)
-slowest = {}
+_slowest = {}  # This is only for the report that `run` prints.
 
 
 class Client(threading.local):
-    """Gives each thread a connection of its own."""
+    """Gives each thread a connection and a time limit of its own."""
 
     def __init__(self):
         port = int(os.environ["PORT"])
         self.connection = http.client.HTTPConnection("127.0.0.1", port, timeout=60)
+        self.most_seconds = math.inf
 
 
 client = Client()
+
+
+@contextmanager
+def each_call_within(seconds):
+    """Fails any call that this thread makes in the block, if it takes that long."""
+    outer = client.most_seconds
+    client.most_seconds = min(outer, seconds)
+    try:
+        yield
+    finally:
+        client.most_seconds = outer
 
 
 def call(token, method, path, body=None, status=200):
@@ -28,9 +42,11 @@ def call(token, method, path, body=None, status=200):
     client.connection.request(method, path, None if body is None else json.dumps(body), headers)
     reply = client.connection.getresponse()
     text = reply.read()
+    took = time.monotonic() - began
     assert reply.status == status, (method, path, reply.status, text[:300])
+    assert took < client.most_seconds, (method, path, round(took, 1))
     route = method + " " + "/".join(p for p in path.split("?")[0].split("/") if not p.isdigit())
-    slowest[route] = max(slowest.get(route, 0), time.monotonic() - began)
+    _slowest[route] = max(_slowest.get(route, 0), took)
     return json.loads(text) if text else None
 
 
@@ -76,5 +92,5 @@ def run(scene):
             server.terminate()
             server.wait()
 
-    for route, seconds in slowest.items():
+    for route, seconds in _slowest.items():
         print(f"{seconds * 1000:5.0f} ms at most for {route}")
