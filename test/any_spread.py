@@ -2,8 +2,9 @@
 """Times lessons with drawn spreads of observations, whatever Postgres knows of its tables."""
 import random
 
-from lessons import OBSERVATIONS_EACH, PUPILS, STAGES, FullClass
-from served import call, each_call_within, post, psql, run
+from classes import OBSERVATIONS_EACH, PUPILS, STAGES
+from lessons import LessonClass
+from served import call, each_call_within, post, psql, run, stop_autovacuum
 
 SEASONS = ["spring", "summer", "autumn", "winter"]
 TABLES = ["observation", "link", "stage", "species"]
@@ -15,7 +16,7 @@ UPKEEP = ["", f"analyze {', '.join(TABLES)}", f"vacuum {', '.join(TABLES)}"]
 
 def next_class():
     psql("truncate observation, link")
-    return FullClass()
+    return LessonClass()
 
 
 def try_sightings(draw, stage_count):
@@ -26,13 +27,11 @@ def try_sightings(draw, stage_count):
     # Either everyone goes round the stages, or they're seen one after another.
     place = draw.choice([f"n % {stage_count}", f"ntile({stage_count}) over () - 1"])
     print(f"{stage_count} stages in {seasons}, by {place}")
-    psql(f"""
-        insert into observation (class_id, observer_id, season, stage_id, note)
-        select class_id, id, (array{seasons})[1 + id % {len(seasons)}],
-          (array{stages})[1 + {place}], ''
-        from (
-          select * from person, generate_series(1, {OBSERVATIONS_EACH}) n
-          where class_id = {full.id} and role = 'pupil' order by n) turns""")
+    full.use_up_observations(
+        season=f"(array{seasons})[1 + id % {len(seasons)}]",
+        stage=f"(array{stages})[1 + {place}]",
+        order="order by n",
+    )
 
     webs = {season: set(stages if season in seasons else []) for season in SEASONS}
     webs["spring"].update(full.stages[:2])
@@ -49,12 +48,8 @@ def try_one_meal():
     """Everyone sees the same meal, and then the teacher sees a page of others."""
     full = next_class()
     food, eater = full.stages[:2]
-    psql(f"""
-        insert into observation (class_id, observer_id, season, stage_id, food_id, note)
-        select class_id, id, 'spring', {eater}, {food}, ''
-        from person, generate_series(1, {OBSERVATIONS_EACH})
-        where class_id = {full.id} and role = 'pupil';
-        analyze observation""")
+    full.use_up_observations("'spring'", eater, food)
+    psql("analyze observation")
     for other in full.stages[2:101]:
         post(full.teacher, "/observations", {"season": "spring", "stage": other, "eating": food})
 
@@ -65,8 +60,7 @@ def try_one_meal():
 
 
 def try_all():
-    for table in TABLES:
-        psql(f"alter table {table} set (autovacuum_enabled = off)")
+    stop_autovacuum(*TABLES)
 
     # Checking the rules and these keys for each row would take most of the script's time.
     psql("alter table observation disable trigger user; alter table link disable trigger user")

@@ -1,8 +1,7 @@
 #!/usr/bin/env python3
 """Fills a class to its limits through the built server, and calls each route that reads it all."""
-from served import ADMIN, all_items, call, expect_quota, post, run
-
-STAGES, LINKS, PUPILS, OBSERVATIONS_EACH, EXPERIMENTS_EACH = 500, 10_000, 200, 2_000, 500
+from classes import EXPERIMENTS_EACH, LINKS, OBSERVATIONS_EACH, PUPILS, STAGES, Class
+from served import all_items, call, expect_quota, post, run
 
 
 def longest_name(number):
@@ -16,26 +15,27 @@ def rename(teacher, path):
 
 def fill_one_species():
     """A stage's name is compared with those of all the others in its species."""
-    class_id = post(ADMIN, "/classes", {"name": "Year 6"})["id"]
-    teacher = post(ADMIN, f"/classes/{class_id}/teachers", {"name": "Mr Rush"})["token"]
-    path = f"/species/{post(teacher, '/species', {'name': longest_name(0)})['id']}/stages"
+    full = Class()
+    full.add_species(longest_name(0))
+    teacher, path = full.teacher, f"/species/{full.species[0]}/stages"
     stages = [post(teacher, path, {"name": longest_name(n)})["id"] for n in range(1, STAGES)]
     rename(teacher, f"/stages/{stages[-1]}/name")
 
 
 def fill_and_read():
-    class_id = post(ADMIN, "/classes", {"name": "Year 5"})["id"]
-    teacher = post(ADMIN, f"/classes/{class_id}/teachers", {"name": "Ms Reed"})["token"]
-    pupils = [post(teacher, "/pupils", {"name": longest_name(n)})["token"] for n in range(PUPILS)]
+    full = Class()
+    full.add_pupils(longest_name(n) for n in range(PUPILS))
+    teacher, pupils = full.teacher, full.pupils
     expect_quota(teacher, "/pupils", {"name": "One more"})
     assert len(call(teacher, "GET", "/people")["people"]) == PUPILS + 1
 
-    species = [post(pupils[0], "/species", {"name": longest_name(n)}) for n in range(STAGES)]
+    for n in range(STAGES):
+        full.add_species(longest_name(n), by=pupils[0])
+    species, stages = full.species, full.stages
     expect_quota(pupils[0], "/species", {"name": "One more"})
     assert len(call(teacher, "GET", "/species")["species"]) == STAGES
-    rename(teacher, f"/species/{species[-1]['id']}/name")
-    stages = [one["stages"][0]["id"] for one in species]
-    call(teacher, "PUT", f"/stages/{stages[0]}/kind", {"kind": "producer"}, 204)
+    rename(teacher, f"/species/{species[-1]}/name")
+    full.mark(stages[:1], "producer")
 
     # Each stage eats the one below it, which makes the longest chains. The upper half also all eat
     # one another, which makes one huge loop, and more chains than could ever be listed.
@@ -63,7 +63,7 @@ def fill_and_read():
     page = call(pupils[0], "GET", "/seasons/spring/chains")
     assert [stage["id"] for stage in page["items"][0]] == stages
 
-    experiment = {"season": "spring", "species": species[0]["id"], "prediction": stages[1:]}
+    experiment = {"season": "spring", "species": species[0], "prediction": stages[1:]}
     for _ in range(30):
         outcome = post(pupils[0], "/experiments", experiment)["outcome"]
     waves = [[stage["id"] for stage in wave["lost"]] for wave in outcome["waves"]]
@@ -71,7 +71,7 @@ def fill_and_read():
     assert [summary["right"] for summary in all_items(teacher, "/experiments")] == [STAGES - 1] * 30
 
     post(pupils[-1], "/observations", {"season": "winter", "stage": stages[0]})
-    experiment = {"season": "winter", "species": species[0]["id"], "prediction": []}
+    experiment = {"season": "winter", "species": species[0], "prediction": []}
     for _ in range(EXPERIMENTS_EACH):
         post(pupils[-1], "/experiments", experiment)
     expect_quota(pupils[-1], "/experiments", experiment)

@@ -1,31 +1,25 @@
-"""Sets up a class with the most pupils and stages, and times its lesson."""
+"""Times a lesson in a full class, for the scripts that give it the most observations."""
 from concurrent.futures import ThreadPoolExecutor
 
-from served import ADMIN, call, each_call_within, post
+from classes import FullClass
+from served import call, each_call_within, post
 
-STAGES, PUPILS, OBSERVATIONS_EACH = 500, 200, 2_000
 PUPILS_AT_ONCE = 30
 
 
-class FullClass:
+class LessonClass(FullClass):
     """Its first stage is a producer, which the second eats in spring."""
 
     def __init__(self):
-        self.id = post(ADMIN, "/classes", {"name": "Year 5"})["id"]
-        teacher = post(ADMIN, f"/classes/{self.id}/teachers", {"name": "Ms Reed"})["token"]
-        pupils = [post(teacher, "/pupils", {"name": f"Pupil {n}"})["token"] for n in range(PUPILS)]
-        species = [post(teacher, "/species", {"name": f"Species {n}"}) for n in range(STAGES)]
-        stages = [one["stages"][0]["id"] for one in species]
-        self.teacher, self.pupils, self.species, self.stages = teacher, pupils, species, stages
-
-        food, eater = stages[:2]
-        call(teacher, "PUT", f"/stages/{food}/kind", {"kind": "producer"}, 204)
-        post(teacher, "/observations", {"season": "spring", "stage": eater, "eating": food})
-        call(teacher, "POST", "/seasons/spring/approvals", {})
+        super().__init__()
+        food, eater = self.stages[:2]
+        self.mark([food], "producer")
+        post(self.teacher, "/observations", {"season": "spring", "stage": eater, "eating": food})
+        call(self.teacher, "POST", "/seasons/spring/approvals", {})
 
     def hold_lesson(self, web_size):
         food, eater = self.stages[:2]
-        experiment = {"season": "spring", "species": self.species[0]["id"], "prediction": [eater]}
+        experiment = {"season": "spring", "species": self.species[0], "prediction": [eater]}
 
         def try_experiment(pupil):
             with each_call_within(10):

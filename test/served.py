@@ -71,6 +71,12 @@ def psql(statement):
     subprocess.run(command, input=statement, text=True, check=True)
 
 
+def stop_autovacuum(*tables):
+    """Postgres then only learns about these tables when a script tells it to."""
+    for table in tables:
+        psql(f"alter table {table} set (autovacuum_enabled = off)")
+
+
 def wait_until_ready():
     for _ in range(300):
         try:
