@@ -13,7 +13,7 @@ with scenarios
 
 // ## Upgrading an older database
 
-// test/any_spread.py times what depends on this, but only on a new database.
+// test/most_observations_*.py time what depends on this, but only on a new database.
 test "an older database is planned for the most stages as soon as the server has started" {
   rows: Sql = `
     insert into class (name) values ('Year 5');

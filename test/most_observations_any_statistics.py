@@ -1,5 +1,9 @@
 #!/usr/bin/env python3
-"""Times lessons with drawn spreads of observations, whatever Postgres knows of its tables."""
+"""With the most observations, a lesson is quick whatever Postgres knows of its tables.
+
+Of the three most_observations scripts, only this one tries statistics that are missing or stale,
+spreads that are drawn over stages and seasons, and observations that are nearly all of one link.
+"""
 import random
 
 from classes import OBSERVATIONS_EACH, PUPILS, STAGES

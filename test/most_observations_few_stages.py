@@ -1,5 +1,10 @@
 #!/usr/bin/env python3
-"""Times a lesson in a class that has the most observations, of only a few of its stages."""
+"""With the most observations, a lesson is quick even if they're of only a few of the stages.
+
+Of the three most_observations scripts, only this one holds a lesson on tables that still have all
+of their keys and rules. Its spreads are those that took ten seconds for a web, before the migration
+expect_many_observed_stages.
+"""
 from lessons import LessonClass
 from served import psql, run, stop_autovacuum
 

@@ -1,5 +1,9 @@
 #!/usr/bin/env python3
-"""Gives a class all the observations that its pupils may make, and sees that calls stay quick."""
+"""With the most observations, every route that reads them is quick.
+
+Of the three most_observations scripts, only this one calls each of those routes. Its observations
+are spread evenly over all the stages, and Postgres has fresh statistics.
+"""
 from classes import STAGES, FullClass
 from served import call, each_call_within, expect_quota, post, psql, run
 
