@@ -1,5 +1,5 @@
 // A class's records as plain lists, and the replies that they should give. It's written from
-// NOTES.md, and calls none of the server's code.
+// NOTES.md and README.md, and calls none of the server's code.
 import json { Json }
 import server/scenarios { Reply, TestClient }
 import ./food_web { Web }

@@ -1,4 +1,4 @@
-// Webs for the tests of the rules, and slow models that are written from NOTES.md.
+// Webs for the tests of the rules, and slow models that are written from NOTES.md and README.md.
 import ./food_web { Stage, Web }
 
 // Each link is an eater and its food.
